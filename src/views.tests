@@ -1,0 +1,47 @@
+const vga = Frame { width: 640, height: 480 }
+
+fn parse_rows(rows: Str) -> List<View> { parse("view,column,row,x,y\n{rows}", vga) }
+
+test "a view's lines needn't be together" {
+  views = parse_rows("b,0,0,1.5,2\na,0,0,3,4\n\nb,1,0,5,6\n")
+  expect views.map(view => view.name) == ["b", "a"]
+  expect views[0].corners == [
+    Corner { column: 0, row: 0, seen: vec2(1.5, 2.0) },
+    Corner { column: 1, row: 0, seen: vec2(5.0, 6.0) },
+  ]
+}
+
+test "columns are found by name, in a file from a spreadsheet" {
+  views = parse("\u{feff}X, Y, score, View, Row, Column\r\n1, 2, 0.9, a, 3, 4\r\n", vga)
+  expect views
+    == [View { name: "a", corners: [Corner { column: 4, row: 3, seen: vec2(1.0, 2.0) }] }]
+}
+
+test "the frame has its top and left edges, but not the other two" {
+  expect parse_rows("a,0,0,0,0\na,1,0,639.999,479.999")[0].corners.size == 2
+  position = each("640,0", "0,480", "-0.001,0", "0,-0.001", "1e300,0", "NaN,1", "1,inf")
+  expect parse_rows("a,0,0,{position}") fails BadLine { line: 2, problem: :outside_frame }
+}
+
+test "a corner can't be given twice, or without its view" {
+  expect parse_rows("a,1,2,5,5\nb,1,2,5,5\na,1,2,6,6") fails BadLine {
+    line: 4,
+    problem: :repeated_corner,
+  }
+
+  expect parse_rows(" ,1,2,5,5") fails BadLine { line: 2, problem: :unnamed_view }
+}
+
+test "a cell that isn't a fitting number is refused" {
+  row = each("a,0,0,left,1", "a,0,0,,1", "a,-1,0,1,1", "a,0,0.5,1,1")
+  expect parse_rows(row) fails csv.RecordError { line: 2, .. }
+}
+
+test "the header is needed" {
+  expect parse(each("", "a,0,1,2,3", "view,column,row,x"), vga) fails BadLine {
+    line: 1,
+    problem: :bad_header,
+  }
+
+  expect parse_rows("") == []
+}
