@@ -2,7 +2,10 @@
 import cli
 import io
 import system
+import ./coverage
 import ./frame { Frame }
+import ./grid { Grid }
+import ./report
 import ./views
 
 // Measures a camera's lens from checkerboard corners, and says which extra views are needed.
@@ -10,10 +13,13 @@ import ./views
 // is read from standard input.
 data Options {
   file: cli.FileOrDash?,
-  frame: Frame,  // the size of the pictures, in pixels
-}
+  frame: Frame,                               // the size of the pictures, in pixels
+  grid: Grid = Grid { columns: 4, rows: 3 },  // the coverage cells
+} where grid.columns <= frame.width and grid.rows <= frame.height, "--grid is finer than the frame"
 
-Options is cli.Cli { file as "FILE", frame as "--frame WIDTHxHEIGHT" }
+Options is cli.Cli {
+  file as "FILE", frame as "--frame WIDTHxHEIGHT", grid as "--grid COLUMNSxROWS"
+}
 
 // The ways that a run can end without a report. Each one holds the message for the user.
 type Failure = bad_input(Text) | lost_output(Text)
@@ -28,8 +34,8 @@ fn read_views(options: Options) -> List<views.View> {
 }
 
 fn run(options: Options) -> u8 {
-  report = read_views(options).map(view => "{view.name}: {view.corners.size}\n").join("")
-  io.with_stdout(add => add(report)) catch e {
+  counts = coverage.count(read_views(options), options.grid, options.frame)
+  io.with_stdout(add => add(report.coverage_map(counts, options.grid))) catch e {
     fail Failure.lost_output("the report is incomplete: {e}")
   }
 

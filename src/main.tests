@@ -19,7 +19,7 @@ fn refused(message: Str) -> CommandResult {
 test "the table comes from a file or from standard input" with scenarios {
   with_tool(() => {
     from_file = run_command("--frame 640x480 one.csv")
-    expect from_file.stdout == "a: 1\n"
+    expect from_file.stdout == "   A  B  C  D\n1  1  0  0  0\n2  0  0  0  0\n3  0  0  0  0\n"
     expect run_command("--frame 640x480", input: "{header}a,0,0,1,1\n") == from_file
     expect run_command("--frame 640x480 -", input: "{header}a,0,0,1,1\n") == from_file
   })

@@ -1,0 +1,45 @@
+// Counts the corners in each cell of the grid.
+import ./frame { Frame }
+import ./grid { Cell, Grid, is_in_cell }
+import ./views { View }
+
+pub data Coverage { counts: Map<Cell, Int> }
+
+pub fn Coverage.in_cell(self, cell: Cell) -> Int { @counts.get(cell) else 0 }
+
+pub spec fn corners_in_cell(views: [View], cell: Cell, grid: Grid, frame: Frame) -> Int {
+  views.sum(view => view.corners.count(corner => is_in_cell(corner.seen, cell, grid, frame)))
+}
+
+pub fn count(views: [View], grid: Grid, frame: Frame) -> Coverage {
+  claim every cell: Cell {
+    result.in_cell(cell) == corners_in_cell(views, cell, grid, frame)
+  }
+
+  // No corner is lost, counted twice or counted outside the grid.
+  claim result.counts.values().sum() == views.sum(view => view.corners.size)
+  claim every cell, _ in result.counts { cell.column < grid.columns and cell.row < grid.rows }
+
+  var counts = Map<Cell, Int>()
+  for done, view in views {
+    invariant counts.values().sum() == views[..done].sum(each => each.corners.size)
+    invariant every cell: Cell {
+      (counts.get(cell) else 0) == corners_in_cell(views[..done], cell, grid, frame)
+    }
+
+    spec before = counts
+    for at, corner in view.corners {
+      invariant counts.values().sum() == before.values().sum() + at
+      invariant every cell: Cell {
+        (counts.get(cell) else 0)
+          == (before.get(cell) else 0)
+            + view.corners[..at].count(each => is_in_cell(each.seen, cell, grid, frame))
+      }
+
+      cell = grid.cell_at(corner.seen, frame)
+      counts[cell] = (counts.get(cell) else 0) + 1
+    }
+  }
+
+  Coverage { counts }
+}
