@@ -1,0 +1,59 @@
+// Photographs a board with a known lens. It shares no geometry with the program.
+import random
+import vectors { vec2 }
+import ./frame { Frame }
+import ./views { Corner, View }
+
+pub const hd = Frame { width: 1280, height: 720 }
+
+pub data Optics {
+  fx: F64 = 1000.0,
+  fy: F64 = 1004.0,
+  cx: F64 = 650.0,
+  cy: F64 = 352.0,
+  k1: F64 = -0.25,
+  k2: F64 = 0.08,
+  noise: F64 = 0.0,  // This is the standard deviation of each coordinate, in pixels.
+}
+
+pub const pinhole = Optics { k1: 0.0, k2: 0.0 }
+
+// How a board of 9 by 6 corners is held. Angles are in degrees.
+pub data Shot {
+  yaw: F64 = 0.0,                    // A positive yaw takes the right edge away from the camera.
+  pitch: F64 = 0.0,                  // A positive pitch takes the bottom edge away.
+  spin: F64 = 0.0,                   // This turns the board in its own plane.
+  aim: (F64, F64) = (640.0, 360.0),  // This is where its middle is seen, but for distortion.
+  square: F64 = 55.0,                // This is about how many pixels wide a square looks.
+}
+
+fn turned(a: F64, b: F64, degrees: F64) -> (F64, F64) {
+  angle = degrees.to_radians()
+  (a * angle.cos() - b * angle.sin(), a * angle.sin() + b * angle.cos())
+}
+
+// Leaves out the corners that miss the frame.
+pub fn Optics.photograph(self, shot: Shot, name: Str = "view", seed: Int = 0) -> View {
+  var rng = random.new(seed), corners = List<Corner>()
+  distance = @fx / shot.square
+  for row in 0..6 {
+    for column in 0..9 {
+      (spun_x, spun_y) = turned(F64(column) - 4.0, F64(row) - 2.5, shot.spin)
+      (y, pitched_z) = turned(spun_y, 0.0, shot.pitch)
+      (x, z) = turned(spun_x, pitched_z, shot.yaw)
+      u = (x + distance * (shot.aim.0 - @cx) / @fx) / (z + distance)
+      v = (y + distance * (shot.aim.1 - @cy) / @fy) / (z + distance)
+      r2 = u * u + v * v
+      bend = 1.0 + @k1 * r2 + @k2 * r2 * r2
+      seen = vec2(
+        @cx + @fx * u * bend + @noise * rng.normal(),
+        @cy + @fy * v * bend + @noise * rng.normal(),
+      )
+      if hd.contains(seen) {
+        corners.push(Corner { column: u16(column), row: u16(row), seen })
+      }
+    }
+  }
+
+  View { name, corners }
+}
