@@ -1,0 +1,80 @@
+// Decides which views can be used to calibrate.
+import ./homography { Homography }
+import ./views { Corner, View }
+
+// Any four corners have an exact mapping, so it takes a few more for a view's error to mean much.
+const min_corners = 6
+
+// This is a tilt of about 84 degrees.
+const min_squareness = 0.2
+
+// A mapping may miss the corners by this share of their spread. Lens distortion accounts for a few
+// percent at most.
+const max_relative_error = 0.1
+
+pub table Flaw    | message: Str {
+  too_few_corners | "it has fewer than 6 corners"
+  corners_in_line | "its corners lie along one line of the board"
+  not_a_board     | "its corners don't fit a flat board, so check their columns and rows"
+  edge_on         | "the board is seen almost edge-on"
+  repeat          | "it's a copy of an earlier view"
+}
+
+pub data Usable { view: View, homography: Homography }
+pub data Unusable { view: View, flaw: Flaw }
+pub data Screened { usable: List<Usable>, unusable: List<Unusable> }
+
+pub fn Screened.usable_views(self) -> List<View> { @usable.map(each => each.view) }
+pub fn Screened.unusable_views(self) -> List<View> { @unusable.map(each => each.view) }
+
+pub fn screen(views: [View]) -> Screened {
+  // Each view goes, unchanged, into exactly one of the two lists.
+  claim is_permutation(
+    result.usable.map(each => each.view) + result.unusable.map(each => each.view),
+    views,
+  )
+
+  var usable = List<Usable>(), unusable = List<Unusable>(), fingerprints = Set<Fingerprint>()
+  for view in views {
+    match examine(view, edit fingerprints) {
+      :sound(homography) => usable.push(Usable { view, homography })
+      :flawed(flaw) => unusable.push(Unusable { view, flaw })
+    }
+  }
+
+  Screened { usable, unusable }
+}
+
+type Finding = sound(Homography) | flawed(Flaw)
+
+// A view's positions, whatever their order and their labels.
+type Fingerprint = List<(u64, u64)>
+
+// `fingerprints` has those of the usable views so far.
+fn examine(view: View, edit fingerprints: Set<Fingerprint>) -> Finding {
+  if view.corners.size < min_corners { return :flawed(:too_few_corners) }
+  if are_in_line(view.corners) { return :flawed(:corners_in_line) }
+
+  mapping = homography.estimate(view.corners) else return :flawed(:not_a_board)
+  if not (mapping.error <= max_relative_error * mapping.spread) { return :flawed(:not_a_board) }
+  if not (mapping.squareness() >= min_squareness) { return :flawed(:edge_on) }
+
+  fingerprint = view.corners.map(corner => (corner.seen.x.bits(), corner.seen.y.bits())).sorted()
+  if fingerprints.has(fingerprint) { return :flawed(:repeat) }
+  fingerprints.add(fingerprint)
+  :sound(mapping)
+}
+
+// Whether all the corners, or all but one, are on one line of the board. Then they leave the
+// mapping open. Such a line has to go through two of the first three.
+fn are_in_line(corners: [Corner]) -> Bool {
+  require corners.size >= 3
+
+  [(0, 1), (0, 2), (1, 2)].any(((first, second)) => {
+    start = corners[first].on_board()
+    along = corners[second].on_board() - start
+
+    // These are small whole numbers, so the product is exact.
+    corners.count(corner => along.cross(corner.on_board() - start) != 0.0) <= 1
+  })
+}

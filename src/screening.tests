@@ -1,0 +1,51 @@
+import random
+import ./studio { Optics, Shot }
+
+fn flaw_of(corners: [Corner]) -> Flaw? {
+  screen([View { name: "a", corners }]).unusable.first()?.flaw
+}
+
+fn photographed(shot: Shot = Shot { yaw: 20.0 }) -> List<Corner> {
+  Optics {}.photograph(shot).corners
+}
+
+test "six corners are enough, and five aren't" {
+  six = photographed().filter(corner => corner.column < 3 and corner.row < 2)
+  expect flaw_of(six) is none
+  expect flaw_of(six[..each(0..6)]) == :too_few_corners
+}
+
+test "a line of corners needs two more beside it" {
+  line = photographed().filter(corner => corner.column == corner.row)
+  beside = photographed().filter(corner => corner.column == 8 and corner.row < 2)
+  expect flaw_of(line) == :corners_in_line
+  at = each(0..=6)
+  expect flaw_of(line[..at] + beside[..1] + line[at..]) == :corners_in_line
+  expect flaw_of(line[..at] + beside + line[at..]) is none
+}
+
+test "shuffled corners aren't a board" (seed: u32) {
+  var corners = photographed()
+  var positions = corners.map(corner => corner.seen)
+  var rng = random.new(seed)
+  rng.shuffle(edit positions)
+  for at, position in positions { corners[at].seen = position }
+  expect flaw_of(corners) == :not_a_board
+}
+
+test "a steep board is usable, but not one that's edge-on" {
+  expect flaw_of(photographed(Shot { yaw: 70.0 })) is none
+  expect flaw_of(photographed(Shot { yaw: 88.0 })) == :edge_on
+}
+
+test "a board that fills a very wide lens's frame is usable" {
+  wide = Optics { fx: 600.0, fy: 600.0, k1: -0.35, k2: 0.1 }
+  expect flaw_of(wide.photograph(Shot { yaw: 10.0, square: 170.0 }).corners) is none
+}
+
+test "a copy of a view is left out, even in another order" {
+  first = View { name: "first", corners: photographed() }
+  screened = screen([first, View { name: "again", corners: first.corners.reversed() }])
+  expect screened.usable_views() == [first]
+  expect screened.unusable.map(each => each.flaw) == [Flaw.repeat]
+}
