@@ -25,6 +25,10 @@ pub fn read_dimensions(text: Str) -> (Int, Int)? {
   (try across.to_int(), try (try down).to_int())
 }
 
+pub fn Frame.center(self) -> Point { vectors.vec2(F64(@width), F64(@height)) / 2.0 }
+
+pub fn Frame.diagonal(self) -> F64 { F64(@width).hypot(F64(@height)) }
+
 pub fn Frame.contains(self, point: Point) -> Bool {
   0.0 <= point.x < F64(@width) and 0.0 <= point.y < F64(@height)
 }

@@ -1,0 +1,62 @@
+// The camera model: a pinhole with no skew, and two terms of radial distortion. In the camera's
+// space, x runs right, y down and z forward.
+import vectors { vec2, vec3 }
+import extra/space
+import ./frame { Point }
+import ./homography { Homography }
+import ./views { Corner }
+
+pub type Vec3 = vectors.Vec3<F64>
+
+// The focal lengths (fx, fy) and the principal point (cx, cy) are in pixels.
+pub data Lens { fx: F64, fy: F64, cx: F64, cy: F64, k1: F64 = 0.0, k2: F64 = 0.0 }
+
+// Returns the factor by which distortion scales a point's distance from the principal point.
+pub fn Lens.distortion(self, radius_squared: F64) -> F64 {
+  1.0 + radius_squared * (@k1 + radius_squared * @k2)
+}
+
+// Returns where a point appears in the picture, or none if it isn't in front of the camera.
+pub fn Lens.project(self, point: Vec3) -> Point? {
+  if not (point.z > 0.0) { return none }
+  ideal = point.xy() / point.z
+  bent = ideal * @distortion(ideal.length_squared())
+  vec2(@cx + @fx * bent.x, @cy + @fy * bent.y)
+}
+
+// Where the board was in one view. It turns about `pivot`, a point on the board among its corners,
+// so that turning it and moving it are nearly independent. `at` is where the camera has that point.
+pub data Pose { turn: space.Quat<F64>, pivot: Point, at: Vec3 }
+
+// Returns the corner's position in the camera's space.
+pub fn Pose.place(self, corner: Corner) -> Vec3 {
+  @turn.rotate(Vec3.of(corner.on_board() - @pivot, 0.0)) + @at
+}
+
+// Returns the unit normal of the board's plane.
+pub fn Pose.normal(self) -> Vec3 { @turn.rotate(vec3(0.0, 0.0, 1.0)) }
+
+// Returns the pose that comes closest to giving this mapping, if the lens had no distortion.
+pub fn Lens.pose_for(self, homography: Homography) -> Pose? {
+  across = @unproject(homography.matrix.x)
+  down = @unproject(homography.matrix.y)
+  middle = @unproject(homography.matrix.apply(Vec3.of(homography.middle, 1.0)))
+
+  // The two axes are only roughly at right angles, but their bisectors are exactly so.
+  (unit_across, unit_down) = (try across.normalize(), try down.normalize())
+  inner = try (unit_across + unit_down).normalize()
+  outer = try (unit_across - unit_down).normalize()
+  x = try (inner + outer).normalize()
+  y = try (inner - outer).normalize()
+
+  Pose {
+    turn: try space.Quat.from_mat3(space.Mat3 { x, y, z: x.cross(y) }),
+    pivot: homography.middle,
+    at: middle * (2.0 / (across.length() + down.length())),
+  }
+}
+
+// Undoes the focal lengths and the principal point, on homogeneous coordinates.
+fn Lens.unproject(self, v: Vec3) -> Vec3 {
+  vec3((v.x - @cx * v.z) / @fx, (v.y - @cy * v.z) / @fy, v.z)
+}

@@ -1,0 +1,35 @@
+import ./studio { Shot, pinhole }
+
+type Tilt = Int where -60 <= it <= 60
+
+const plain = Lens { fx: 1000.0, fy: 1004.0, cx: 650.0, cy: 352.0 }
+
+test "barrel distortion pulls a point toward the principal point" {
+  lens = Lens { fx: 1000.0, fy: 500.0, cx: 600.0, cy: 300.0, k1: -0.25, k2: 0.125 }
+  expect lens.project(vec3(0.0, 0.0, 3.0)) == vec2(600.0, 300.0)
+  expect lens.project(vec3(1.0, -1.0, 2.0)) == vec2(600.0 + 453.125, 300.0 - 226.5625)
+  expect lens.project(vec3(1.0, 1.0, each(0.0, -1.0))) is none
+}
+
+test "a mapping's pose puts each corner where it was seen" (
+  yaw: Tilt,
+  pitch: Tilt,
+  spin: u8,
+  is_mirrored: Bool,
+) {
+  var corners =
+    pinhole.photograph(Shot { yaw: F64(yaw), pitch: F64(pitch), spin: F64(spin) }).corners
+  if is_mirrored {
+    for edit corner in corners { corner.column = 8 - corner.column }
+  }
+
+  mapping = homography.estimate(corners) else panic("a real view has a mapping")
+  pose = plain.pose_for(mapping) else panic("a real view has a pose")
+  for corner in corners {
+    expect plain.project(pose.place(corner)) is some(point)
+      and (point - corner.seen).length() < 1e-8
+  }
+
+  facing = F64(yaw).to_radians().cos() * F64(pitch).to_radians().cos()
+  expect pose.normal().z.abs().is_near(facing, 1e-9)
+}
