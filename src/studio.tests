@@ -57,3 +57,18 @@ pub fn Optics.photograph(self, shot: Shot, name: Str = "view", seed: Int = 0) ->
 
   View { name, corners }
 }
+
+// These reach every cell of a 4x3 grid, and lean every way.
+pub const good_shots = [
+  Shot { yaw: 30.0 },
+  Shot { pitch: -30.0, spin: 20.0 },
+  Shot { yaw: -25.0, pitch: 20.0, aim: (220.0, 160.0) },
+  Shot { yaw: 25.0, pitch: 20.0, aim: (1060.0, 160.0) },
+  Shot { yaw: -25.0, pitch: -20.0, aim: (220.0, 560.0) },
+  Shot { yaw: 25.0, pitch: -20.0, spin: -10.0, aim: (1060.0, 560.0) },
+]
+
+// Names the views v1, v2 and so on, and gives each its own noise.
+pub fn Optics.session(self, shots: [Shot], seed: Int = 0) -> List<View> {
+  List.filled_by(shots.size, at => @photograph(shots[at], "v{at + 1}", seed * shots.size + at))
+}
