@@ -1,0 +1,137 @@
+// Turns the usable views into a calibration, or says why they can't give one.
+import math
+import ./camera { Lens, Pose, Vec3 }
+import ./frame { Frame }
+import ./refine { Fit }
+import ./screening { Usable }
+import ./views { Corner, View }
+import ./zhang
+
+pub const min_views = 3
+
+// The cosine of 10 degrees. Boards that are closer than that to parallel face the same way.
+const same_way_cosine = 0.984807753012208
+
+// Corners are taken to be at least this noisy, in pixels. Otherwise exact corners would make any
+// views look precise, even those that don't determine the lens.
+const min_noise = 0.1
+
+// A focal length whose standard error is over this share of it hasn't been measured at all.
+const max_focal_doubt = 0.1
+
+pub type Outcome = calibrated(Calibration) | refused(Refusal)
+pub type Refusal = too_few_views | same_way | undetermined
+
+// All errors in pixels are root mean square distances from a corner to its projection.
+pub data Calibration {
+  first: FirstModel,
+  lens: Lens,
+  standard_errors: Lens,
+  error: F64,
+  views: List<FittedView>,
+}
+
+pub data FirstModel { method: Method, lens: Lens }
+pub type Method = zhang | zhang_centered | guess
+
+pub data FittedView { name: Text, normal: Vec3, error: F64, worst: Miss }
+pub data Miss { corner: Corner, distance: F64 }
+
+// Returns the focal length's standard error, as a share of it.
+pub fn Calibration.focal_doubt(self) -> F64 {
+  max(@standard_errors.fx / @lens.fx, @standard_errors.fy / @lens.fy)
+}
+
+// A normal's sign only depends on which way the board's rows were numbered.
+pub spec fn has_two_directions(views: [FittedView]) -> Bool {
+  any a in views {
+    any b in views { a.normal.dot(b.normal).abs() <= 0.984807753012208 }
+  }
+}
+
+pub fn calibrate(usable: [Usable], frame: Frame) -> Outcome {
+  claim (result is :refused(:too_few_views)) == (usable.size < 3)
+  claim if result is :calibrated(calibration) {
+    calibration.views.size == usable.size and has_two_directions(calibration.views)
+  }
+
+  if usable.size < min_views { return :refused(:too_few_views) }
+
+  views = usable.map(each => each.view)
+  (first, fit) = best_fit(usable, views, frame) else return :refused(:undetermined)
+  fitted = List.filled_by(views.size, at => measure(views[at], fit.lens, fit.poses[at]))
+  if all_face_same_way(fitted) { return :refused(:same_way) }
+
+  // Each corner gives two numbers. The lens uses up six of them, and so does each pose.
+  corners = views.sum(view => view.corners.size)
+  noise = (fit.squared_error / F64(2 * corners - 6 - 6 * views.size)).sqrt()
+  standard_errors =
+    refine.standard_errors(fit, views, max(noise, min_noise)) else return :refused(:undetermined)
+
+  error = (fit.squared_error / F64(corners)).sqrt()
+  calibration = Calibration { first, lens: fit.lens, standard_errors, error, views: fitted }
+  if calibration.focal_doubt() <= max_focal_doubt {
+    :calibrated(calibration)
+  } else {
+    :refused(:undetermined)
+  }
+}
+
+// This goes by the refined poses, since distortion makes parallel boards' mappings look tilted.
+fn all_face_same_way(views: [FittedView]) -> Bool {
+  claim result == not has_two_directions(views)
+
+  not views.any(a => views.any(b => a.normal.dot(b.normal).abs() <= same_way_cosine))
+}
+
+// Zhang's method knows nothing of distortion, so for a wide lens it may give a poor start or none.
+fn first_models(usable: [Usable], frame: Frame) -> List<FirstModel> {
+  homographies = usable.map(each => each.homography)
+  var models = List<FirstModel>()
+  if zhang.estimate(homographies, frame) is some(lens) {
+    models.push(FirstModel { method: :zhang, lens })
+  }
+
+  if zhang.estimate_centered(homographies, frame) is some(lens) {
+    models.push(FirstModel { method: :zhang_centered, lens })
+  }
+
+  (focal, center) = (frame.diagonal() / 2.0, frame.center())
+  models + [
+    FirstModel { method: :guess, lens: Lens { fx: focal, fy: focal, cx: center.x, cy: center.y } },
+  ]
+}
+
+// Refines each first model. A later one wins only if it ends up clearly better.
+fn best_fit(usable: [Usable], views: [View], frame: Frame) -> (FirstModel, Fit)? {
+  var best: (FirstModel, Fit)? = none
+  for first in first_models(usable, frame) {
+    poses = usable.filter_map(each => first.lens.pose_for(each.homography))
+    if poses.size < views.size { continue }
+    fit = refine.improve(Fit.of(first.lens, poses, views) else continue, views)
+    if best is some((_, earlier)) and not is_clearly_better(fit, earlier) { continue }
+    best = (first, fit)
+  }
+
+  best
+}
+
+// Two fits that reach the same minimum differ only by rounding.
+fn is_clearly_better(fit: Fit, other: Fit) -> Bool {
+  fit.squared_error < other.squared_error * (1.0 - 1e-6) - 1e-9
+}
+
+fn measure(view: View, lens: Lens, pose: Pose) -> FittedView {
+  misses = view.corners.map(corner => {
+    projected =
+      lens.project(pose.place(corner)) else panic("a fit's corners are in front of the camera")
+    Miss { corner, distance: (projected - corner.seen).length() }
+  })
+
+  FittedView {
+    name: view.name,
+    normal: pose.normal(),
+    error: (math.sum_of(misses, miss => miss.distance * miss.distance) / F64(misses.size)).sqrt(),
+    worst: misses.max_by(miss => miss.distance) else panic("a usable view has corners"),
+  }
+}

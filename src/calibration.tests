@@ -1,0 +1,105 @@
+import random
+import ./studio { Optics, Shot, good_shots, hd }
+
+fn outcome(views: [View]) -> Outcome { calibrate(screening.screen(views).usable, hd) }
+
+fn between(edit rng: random.Rng, low: F64, high: F64) -> F64 { low + (high - low) * rng.float() }
+
+// These run from a wide lens with strong barrel distortion to a long one with some pincushion.
+fn random_optics(edit rng: random.Rng) -> Optics {
+  fx = 600.0 * between(edit rng, 0.0, 1.5).exp()
+  k1 = between(edit rng, -0.35, 0.1)
+  Optics {
+    fx,
+    fy: fx * between(edit rng, 0.99, 1.01),
+    cx: between(edit rng, 600.0, 680.0),
+    cy: between(edit rng, 330.0, 390.0),
+    k1,
+    k2: k1 * k1 * between(edit rng, 0.6, 1.0),
+    noise: between(edit rng, 0.0, 0.5),
+  }
+}
+
+fn random_shot(edit rng: random.Rng, yaw: F64, pitch: F64) -> Shot {
+  Shot {
+    yaw,
+    pitch,
+    spin: between(edit rng, -180.0, 180.0),
+    aim: (between(edit rng, 200.0, 1080.0), between(edit rng, 150.0, 570.0)),
+    square: between(edit rng, 30.0, 70.0),
+  }
+}
+
+fn calibrated(views: [View]) -> Calibration {
+  :calibrated(calibration) = outcome(views) else panic("the views were refused")
+  calibration
+}
+
+test "three views are enough, and fewer aren't" {
+  views = Optics {}.session(good_shots[..3])
+  calibration = calibrated(views)
+  expect calibration.first.method == :zhang
+  expect calibration.lens.fx.is_near(1000.0, 1e-5) and calibration.lens.k1.is_near(-0.25, 1e-7)
+  expect outcome(views[..each(0..3)]) is :refused(:too_few_views)
+}
+
+test "a copy or a scrap doesn't make a third view" {
+  views = Optics {}.session(good_shots[..3])
+  third = each(views[0].corners, views[2].corners[..5])
+  expect outcome(views[..2] + [View { name: "third", corners: third }]) is :refused(:too_few_views)
+}
+
+test "any lens is recovered to within its standard errors" {
+  seed = each(0..60)
+  var rng = random.new(seed)
+  optics = random_optics(edit rng)
+  shots = good_shots.map(shot => random_shot(edit rng, shot.yaw, shot.pitch))
+  Calibration { lens, standard_errors, error, .. } = calibrated(optics.session(shots, seed))
+  expect error <= 1.6 * optics.noise
+  expect standard_errors.fx < 0.015 * optics.fx and standard_errors.fy < 0.015 * optics.fy
+  expect lens.fx.is_near(optics.fx, 4.0 * standard_errors.fx)
+  expect lens.fy.is_near(optics.fy, 4.0 * standard_errors.fy)
+  expect lens.cx.is_near(optics.cx, 4.0 * standard_errors.cx)
+  expect lens.cy.is_near(optics.cy, 4.0 * standard_errors.cy)
+  expect lens.k1.is_near(optics.k1, 4.0 * standard_errors.k1)
+  expect lens.k2.is_near(optics.k2, 4.0 * standard_errors.k2)
+}
+
+test "a board that's only moved and spun faces the same way" {
+  (yaw, pitch) = each((0.0, 0.0), (30.0, 0.0), (-20.0, 25.0))
+  shots = good_shots.map(shot => Shot { ..shot, yaw, pitch })
+  optics = each(Optics {}, Optics { noise: 0.2 }, studio.pinhole)
+  expect outcome(optics.session(shots)) is :refused(:same_way)
+}
+
+test "numbering a board's columns backward doesn't turn it" {
+  var views =
+    Optics { noise: 0.2 }.session(good_shots.map(shot => Shot { ..shot, yaw: 30.0, pitch: 10.0 }))
+  for edit corner in views[1].corners { corner.column = 8 - corner.column }
+  expect outcome(views) is :refused(:same_way)
+}
+
+test "parallel boards give no calibration, through any lens" {
+  seed = each(0..60)
+  var rng = random.new(seed)
+  optics = random_optics(edit rng)
+  steepest = if seed % 2 == 0 { 0.0 } else { 35.0 }
+  (yaw, pitch) = (between(edit rng, -steepest, steepest), between(edit rng, -steepest, steepest))
+  shots = List.filled_by(rng.between(3, 8), _ => random_shot(edit rng, yaw, pitch))
+  expect outcome(optics.session(shots, seed)) is :refused(_)
+}
+
+test "two directions that leave the focal length free give no calibration" {
+  // Without distortion, a tilt about one axis and a board that faces the camera aren't enough.
+  shots = [Shot {}, Shot { aim: (400.0, 300.0) }, Shot { yaw: 30.0 }]
+  expect outcome(studio.pinhole.session(shots)) is :refused(:undetermined)
+}
+
+test "a misplaced corner shows in its own view" {
+  var views = Optics {}.session(good_shots)
+  views[1].corners[20].seen.x += 8.0
+  fitted = calibrated(views).views
+  expect fitted[1].worst.corner == views[1].corners[20]
+  expect fitted[1].worst.distance.is_near(8.0, 0.5)
+  expect fitted.map(view => view.error > 0.5) == [false, true, false, false, false, false]
+}
