@@ -1,9 +1,11 @@
 // Turns the usable views into a calibration, or says why they can't give one.
 import math
+import vectors { vec2 }
 import ./camera { Lens, Pose, Vec3 }
 import ./frame { Frame }
 import ./refine { Fit }
 import ./screening { Usable }
+import ./tilt
 import ./views { Corner, View }
 import ./zhang
 
@@ -17,7 +19,7 @@ const same_way_cosine = 0.984807753012208
 const min_noise = 0.1
 
 // A focal length whose standard error is over this share of it hasn't been measured at all.
-const max_focal_doubt = 0.1
+const max_focal_doubt = 0.04
 
 pub type Outcome = calibrated(Calibration) | refused(Refusal)
 pub type Refusal = too_few_views | same_way | undetermined
@@ -62,11 +64,14 @@ pub fn calibrate(usable: [Usable], frame: Frame) -> Outcome {
   fitted = List.filled_by(views.size, at => measure(views[at], fit.lens, fit.poses[at]))
   if all_face_same_way(fitted) { return :refused(:same_way) }
 
+  // A principal point outside the picture is a sign that the fit has bent the lens to suit noise.
+  if not frame.contains(vec2(fit.lens.cx, fit.lens.cy)) { return :refused(:undetermined) }
+
   // Each corner gives two numbers. The lens uses up six of them, and so does each pose.
   corners = views.sum(view => view.corners.size)
-  noise = (fit.squared_error / F64(2 * corners - 6 - 6 * views.size)).sqrt()
-  standard_errors =
-    refine.standard_errors(fit, views, max(noise, min_noise)) else return :refused(:undetermined)
+  noise = max((fit.squared_error / F64(2 * corners - 6 - 6 * views.size)).sqrt(), min_noise)
+  if not tilt.surely_differs(fit, views, noise) { return :refused(:undetermined) }
+  standard_errors = refine.standard_errors(fit, views, noise) else return :refused(:undetermined)
 
   error = (fit.squared_error / F64(corners)).sqrt()
   calibration = Calibration { first, lens: fit.lens, standard_errors, error, views: fitted }
@@ -108,17 +113,13 @@ fn best_fit(usable: [Usable], views: [View], frame: Frame) -> (FirstModel, Fit)?
   for first in first_models(usable, frame) {
     poses = usable.filter_map(each => first.lens.pose_for(each.homography))
     if poses.size < views.size { continue }
-    fit = refine.improve(Fit.of(first.lens, poses, views) else continue, views)
-    if best is some((_, earlier)) and not is_clearly_better(fit, earlier) { continue }
+    start = Fit.of(first.lens, poses, views) else continue
+    fit = tilt.settle(refine.improve(start, views), views)
+    if best is some((_, earlier)) and not fit.is_clearly_better(earlier) { continue }
     best = (first, fit)
   }
 
   best
-}
-
-// Two fits that reach the same minimum differ only by rounding.
-fn is_clearly_better(fit: Fit, other: Fit) -> Bool {
-  fit.squared_error < other.squared_error * (1.0 - 1e-6) - 1e-9
 }
 
 fn measure(view: View, lens: Lens, pose: Pose) -> FittedView {

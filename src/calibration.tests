@@ -89,6 +89,28 @@ test "parallel boards give no calibration, through any lens" {
   expect outcome(optics.session(shots, seed)) is :refused(_)
 }
 
+// Each of these sessions once got a calibration, since some of its boards' tilts were misread.
+test "many small or noisy parallel boards give no calibration" {
+  // A row has a seed, and factors for the focal length, the noise and the board's distance.
+  (seed, zoom, noise, distance) = each(
+    (15, 3.0, 1.0, 3.0),
+    (101, 1.0, 1.0, 3.0),
+    (634, 1.0, 4.0, 1.0),
+    (1001, 1.0, 1.0, 3.0),
+    (1577, 1.0, 1.0, 3.0),
+    (1659, 3.0, 1.0, 3.0),
+    (1679, 1.0, 1.0, 3.0),
+  )
+
+  var rng = random.new(seed)
+  plain = random_optics(edit rng)
+  optics = Optics { ..plain, fx: plain.fx * zoom, fy: plain.fy * zoom, noise: plain.noise * noise }
+  (yaw, pitch) = (between(edit rng, -25.0, 25.0), between(edit rng, -25.0, 25.0))
+  var shots = List.filled_by(rng.between(3, 40), _ => random_shot(edit rng, yaw, pitch))
+  for edit shot in shots { shot.square /= distance }
+  expect outcome(optics.session(shots, seed)) is :refused(_)
+}
+
 test "two directions that leave the focal length free give no calibration" {
   // Without distortion, a tilt about one axis and a board that faces the camera aren't enough.
   shots = [Shot {}, Shot { aim: (400.0, 300.0) }, Shot { yaw: 30.0 }]

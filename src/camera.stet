@@ -36,6 +36,13 @@ pub fn Pose.place(self, corner: Corner) -> Vec3 {
 // Returns the unit normal of the board's plane.
 pub fn Pose.normal(self) -> Vec3 { @turn.rotate(vec3(0.0, 0.0, 1.0)) }
 
+// Returns the pose with the opposite tilt to the line of sight. Only perspective tells the two
+// apart, so a small or distant board looks nearly the same in both.
+pub fn Pose.mirrored(self) -> Pose? {
+  to_sight = try space.Quat.rotation_between(@normal() * @normal().dot(@at), @at)
+  Pose { ..self, turn: to_sight.times(to_sight).times(@turn) }
+}
+
 // Returns the pose that comes closest to giving this mapping, if the lens had no distortion.
 pub fn Lens.pose_for(self, homography: Homography) -> Pose? {
   across = @unproject(homography.matrix.x)

@@ -40,10 +40,17 @@ pub fn Fit.of(lens: Lens, take poses: List<Pose>, views: [View]) -> Fit? {
   Fit { lens, poses, squared_error }
 }
 
-pub fn improve(take start: Fit, views: [View]) -> Fit {
+// Two fits that reach the same minimum differ only by rounding.
+pub fn Fit.is_clearly_better(self, other: Fit) -> Bool {
+  @squared_error < other.squared_error * (1.0 - 1e-6) - 1e-9
+}
+
+pub type Freedom = lens_and_poses | poses_only
+
+pub fn improve(take start: Fit, views: [View], freedom: Freedom = :lens_and_poses) -> Fit {
   var fit = start, equations = linearize(fit, views), damping = first_damping
   for _ in 0..max_attempts {
-    if step(fit, equations, damping, views) is some(next)
+    if step(fit, equations, damping, views, freedom) is some(next)
         and next.squared_error < fit.squared_error {
       has_settled = fit.squared_error - next.squared_error < min_gain * fit.squared_error
       fit = next
@@ -63,11 +70,15 @@ pub fn improve(take start: Fit, views: [View]) -> Fit {
 // whose standard deviation is `noise`. Returns none if the views leave some parameter free.
 pub fn standard_errors(fit: Fit, views: [View], noise: F64) -> Lens? {
   reduced = try linearize(fit, views).eliminate_poses(damping: 0.0)
-  factor = try reduced.lens.products.cholesky()
-  units = Matrix<6>.identity().rows
-  errors: Parameters = arrays.filled_by(i => noise * factor.solve(units[i])[i].sqrt())
-  [fx, fy, cx, cy, k1, k2] = errors
+  [fx, fy, cx, cy, k1, k2] = try reduced.lens.standard_errors(noise)
   Lens { fx, fy, cx, cy, k1, k2 }
+}
+
+// Returns the standard error of a pose's rotation, in radians, supposing that the lens is right.
+pub fn turn_error(lens: Lens, pose: Pose, view: View, noise: F64) -> F64? {
+  equations = linearize(try Fit.of(lens, [pose], [view]), [view])
+  errors = try equations.views[0].pose.standard_errors(noise)
+  vec3(errors[0], errors[1], errors[2]).length()
 }
 
 // The normal equations of some parameters: `products` times their step should be `pull`.
@@ -76,6 +87,13 @@ data Block { products: Matrix<6> = Matrix<6>.zero(), pull: Parameters = [0.0; 6]
 fn Block.add(edit self, slopes: Parameters, miss: F64) {
   @products.add_outer(slopes, slopes)
   add_scaled(edit @pull, miss, slopes)
+}
+
+fn Block.standard_errors(self, noise: F64) -> Parameters? {
+  factor = try @products.cholesky()
+  units = Matrix<6>.identity().rows
+  errors: Parameters = arrays.filled_by(i => noise * factor.solve(units[i])[i].sqrt())
+  errors
 }
 
 fn Block.damped(self, damping: F64) -> Block {
@@ -163,9 +181,13 @@ fn Equations.eliminate_poses(self, damping: F64) -> Reduced? {
 }
 
 // Returns none if the equations have no solution, or it isn't a camera that could see the corners.
-fn step(fit: Fit, equations: Equations, damping: F64, views: [View]) -> Fit? {
+fn step(fit: Fit, equations: Equations, damping: F64, views: [View], freedom: Freedom) -> Fit? {
   reduced = try equations.eliminate_poses(damping)
-  lens_step = (try reduced.lens.products.cholesky()).solve(reduced.lens.pull)
+  lens_step = match freedom {
+    :lens_and_poses => (try reduced.lens.products.cholesky()).solve(reduced.lens.pull)
+    :poses_only => [0.0; 6]
+  }
+
   lens = moved_lens(fit.lens, lens_step)
   if not (lens.fx > 0.0 and lens.fy > 0.0) { return none }
 
