@@ -21,7 +21,9 @@ const min_noise = 0.1
 // A focal length whose standard error is over this share of it hasn't been measured at all.
 const max_focal_doubt = 0.04
 
-pub type Outcome = calibrated(Calibration) | refused(Refusal)
+// One bad view can be the cause of a refusal, so a refusal keeps the views of any fit that was
+// made.
+pub type Outcome = calibrated(Calibration) | refused(Refusal, List<FittedView>)
 pub type Refusal = too_few_views | same_way | undetermined
 
 // All errors in pixels are root mean square distances from a corner to its projection.
@@ -39,6 +41,13 @@ pub type Method = zhang | zhang_centered | guess
 pub data FittedView { name: Text, normal: Vec3, error: F64, worst: Miss }
 pub data Miss { corner: Corner, distance: F64 }
 
+pub fn Outcome.fitted_views(self) -> List<FittedView> {
+  match self {
+    :calibrated(calibration) => calibration.views
+    :refused(_, views) => views
+  }
+}
+
 // Returns the focal length's standard error, as a share of it.
 pub fn Calibration.focal_doubt(self) -> F64 {
   max(@standard_errors.fx / @lens.fx, @standard_errors.fy / @lens.fy)
@@ -52,33 +61,34 @@ pub spec fn has_two_directions(views: [FittedView]) -> Bool {
 }
 
 pub fn calibrate(usable: [Usable], frame: Frame) -> Outcome {
-  claim (result is :refused(:too_few_views)) == (usable.size < 3)
+  claim (result is :refused(:too_few_views, _)) == (usable.size < 3)
   claim if result is :calibrated(calibration) {
     calibration.views.size == usable.size and has_two_directions(calibration.views)
   }
 
-  if usable.size < min_views { return :refused(:too_few_views) }
+  if usable.size < min_views { return :refused(:too_few_views, []) }
 
   views = usable.map(each => each.view)
-  (first, fit) = best_fit(usable, views, frame) else return :refused(:undetermined)
+  (first, fit) = best_fit(usable, views, frame) else return :refused(:undetermined, [])
   fitted = List.filled_by(views.size, at => measure(views[at], fit.lens, fit.poses[at]))
-  if all_face_same_way(fitted) { return :refused(:same_way) }
+  if all_face_same_way(fitted) { return :refused(:same_way, fitted) }
 
   // A principal point outside the picture is a sign that the fit has bent the lens to suit noise.
-  if not frame.contains(vec2(fit.lens.cx, fit.lens.cy)) { return :refused(:undetermined) }
+  if not frame.contains(vec2(fit.lens.cx, fit.lens.cy)) { return :refused(:undetermined, fitted) }
 
   // Each corner gives two numbers. The lens uses up six of them, and so does each pose.
   corners = views.sum(view => view.corners.size)
   noise = max((fit.squared_error / F64(2 * corners - 6 - 6 * views.size)).sqrt(), min_noise)
-  if not tilt.surely_differs(fit, views, noise) { return :refused(:undetermined) }
-  standard_errors = refine.standard_errors(fit, views, noise) else return :refused(:undetermined)
+  if not tilt.surely_differs(fit, views, noise) { return :refused(:undetermined, fitted) }
+  standard_errors =
+    refine.standard_errors(fit, views, noise) else return :refused(:undetermined, fitted)
 
   error = (fit.squared_error / F64(corners)).sqrt()
   calibration = Calibration { first, lens: fit.lens, standard_errors, error, views: fitted }
   if calibration.focal_doubt() <= max_focal_doubt {
     :calibrated(calibration)
   } else {
-    :refused(:undetermined)
+    :refused(:undetermined, fitted)
   }
 }
 

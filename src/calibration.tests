@@ -40,13 +40,14 @@ test "three views are enough, and fewer aren't" {
   calibration = calibrated(views)
   expect calibration.first.method == :zhang
   expect calibration.lens.fx.is_near(1000.0, 1e-5) and calibration.lens.k1.is_near(-0.25, 1e-7)
-  expect outcome(views[..each(0..3)]) is :refused(:too_few_views)
+  expect outcome(views[..each(0..3)]) is :refused(:too_few_views, _)
 }
 
 test "a copy or a scrap doesn't make a third view" {
   views = Optics {}.session(good_shots[..3])
   third = each(views[0].corners, views[2].corners[..5])
-  expect outcome(views[..2] + [View { name: "third", corners: third }]) is :refused(:too_few_views)
+  expect outcome(views[..2] + [View { name: "third", corners: third }])
+    is :refused(:too_few_views, _)
 }
 
 test "any lens is recovered to within its standard errors" {
@@ -69,14 +70,14 @@ test "a board that's only moved and spun faces the same way" {
   (yaw, pitch) = each((0.0, 0.0), (30.0, 0.0), (-20.0, 25.0))
   shots = good_shots.map(shot => Shot { ..shot, yaw, pitch })
   optics = each(Optics {}, Optics { noise: 0.2 }, studio.pinhole)
-  expect outcome(optics.session(shots)) is :refused(:same_way)
+  expect outcome(optics.session(shots)) is :refused(:same_way, _)
 }
 
 test "numbering a board's columns backward doesn't turn it" {
   var views =
     Optics { noise: 0.2 }.session(good_shots.map(shot => Shot { ..shot, yaw: 30.0, pitch: 10.0 }))
   for edit corner in views[1].corners { corner.column = 8 - corner.column }
-  expect outcome(views) is :refused(:same_way)
+  expect outcome(views) is :refused(:same_way, _)
 }
 
 test "parallel boards give no calibration, through any lens" {
@@ -86,7 +87,7 @@ test "parallel boards give no calibration, through any lens" {
   steepest = if seed % 2 == 0 { 0.0 } else { 35.0 }
   (yaw, pitch) = (between(edit rng, -steepest, steepest), between(edit rng, -steepest, steepest))
   shots = List.filled_by(rng.between(3, 8), _ => random_shot(edit rng, yaw, pitch))
-  expect outcome(optics.session(shots, seed)) is :refused(_)
+  expect outcome(optics.session(shots, seed)) is :refused(_, _)
 }
 
 // Each of these sessions once got a calibration, since some of its boards' tilts were misread.
@@ -108,13 +109,13 @@ test "many small or noisy parallel boards give no calibration" {
   (yaw, pitch) = (between(edit rng, -25.0, 25.0), between(edit rng, -25.0, 25.0))
   var shots = List.filled_by(rng.between(3, 40), _ => random_shot(edit rng, yaw, pitch))
   for edit shot in shots { shot.square /= distance }
-  expect outcome(optics.session(shots, seed)) is :refused(_)
+  expect outcome(optics.session(shots, seed)) is :refused(_, _)
 }
 
 test "two directions that leave the focal length free give no calibration" {
   // Without distortion, a tilt about one axis and a board that faces the camera aren't enough.
   shots = [Shot {}, Shot { aim: (400.0, 300.0) }, Shot { yaw: 30.0 }]
-  expect outcome(studio.pinhole.session(shots)) is :refused(:undetermined)
+  expect outcome(studio.pinhole.session(shots)) is :refused(:undetermined, _)
 }
 
 test "a misplaced corner shows in its own view" {

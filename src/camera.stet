@@ -24,6 +24,17 @@ pub fn Lens.project(self, point: Vec3) -> Point? {
   vec2(@cx + @fx * bent.x, @cy + @fy * bent.y)
 }
 
+// Distortion is a polynomial, which may turn back toward the principal point. Beyond where it first
+// does, there's no telling which ray a pixel belongs to.
+pub fn Lens.can_undistort(self, point: Point) -> Bool {
+  // The distorted radius stops growing at the first positive root of 1 + 3 k1 s + 5 k2 s², where s
+  // is the square of the true radius. With no real root, the divisor is NaN.
+  divisor = (9.0 * @k1 * @k1 - 20.0 * @k2).sqrt() - 3.0 * @k1
+  if not (divisor > 0.0) { return true }
+  s = 2.0 / divisor
+  @unproject(Vec3.of(point, 1.0)).xy().length() < s.sqrt() * @distortion(s)
+}
+
 // Where the board was in one view. It turns about `pivot`, a point on the board among its corners,
 // so that turning it and moving it are nearly independent. `at` is where the camera has that point.
 pub data Pose { turn: space.Quat<F64>, pivot: Point, at: Vec3 }

@@ -33,3 +33,17 @@ test "a mapping's pose puts each corner where it was seen" (
   facing = F64(yaw).to_radians().cos() * F64(pitch).to_radians().cos()
   expect pose.normal().z.abs().is_near(facing, 1e-9)
 }
+
+test "a pixel can be undistorted until the radius turns back" {
+  lens = Lens { ..plain, k1: each(-0.4, -0.1, 0.0, 0.2), k2: each(-0.2, 0.0, 0.05, 0.2) }
+  var farthest = plain.cx, turns_back = false
+  for step in 1..4000 {
+    point = lens.project(vec3(F64(step) / 1000.0, 0.0, 1.0)) else panic("it's in front")
+    turns_back = point.x < farthest
+    if turns_back { break }
+    farthest = point.x
+  }
+
+  expect lens.can_undistort(vec2(farthest - 1.0, plain.cy))
+  expect lens.can_undistort(vec2(farthest + 1.0, plain.cy)) == not turns_back
+}

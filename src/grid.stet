@@ -1,4 +1,5 @@
 // The grid of coverage cells that's laid over the frame. Cells are named as in a spreadsheet.
+import vectors { vec2 }
 import ./frame { Frame, Point, read_dimensions }
 
 const letters = "ABCDEFGHIJKLMNOPQRSTUVWXYZ"
@@ -88,4 +89,20 @@ pub fn Grid.cell_at(self, point: Point, frame: Frame) -> Cell {
     column: point.x.to_int_clamped() * @columns / frame.width,
     row: point.y.to_int_clamped() * @rows / frame.height,
   }
+}
+
+// A rectangle of pixels, from its first to its last each way.
+pub data Area { left: Int, right: Int, top: Int, bottom: Int }
+
+pub fn Grid.area(self, cell: Cell, frame: Frame) -> Area {
+  Area {
+    left: (cell.column * frame.width).ceil_div(@columns),
+    right: ((cell.column + 1) * frame.width).ceil_div(@columns) - 1,
+    top: (cell.row * frame.height).ceil_div(@rows),
+    bottom: ((cell.row + 1) * frame.height).ceil_div(@rows) - 1,
+  }
+}
+
+pub fn Area.corners(self) -> List<Point> {
+  [@top, @bottom].flat_map(y => [@left, @right].map(x => vec2(F64(x), F64(y))))
 }

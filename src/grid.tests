@@ -1,5 +1,3 @@
-import vectors { vec2 }
-
 const vga = Frame { width: 640, height: 480 }
 
 fn name_at(x: F64, y: F64) -> Text { "{Grid { columns: 4, rows: 3 }.cell_at(vec2(x, y), vga)}" }
@@ -23,3 +21,15 @@ test "a cell's name reads back" (cell: Cell) {
 expect Cell.read(each("", "A", "A0", "A27", "1A", "AA1", "A-1", "é1")) is none
 expect Grid.read(each("0x3", "27x3", "4")) is none
 expect Grid { columns: 2, rows: 2 }.cells().map(cell => "{cell}") == ["A1", "B1", "A2", "B2"]
+
+test "a cell's area has just its own pixels" (grid: Grid) {
+  frame = Frame { width: 101, height: 67 }
+  var pixels = 0
+  for cell in grid.cells() {
+    area = grid.area(cell, frame)
+    expect area.corners().all(point => grid.cell_at(point, frame) == cell)
+    pixels += (area.right - area.left + 1) * (area.bottom - area.top + 1)
+  }
+
+  expect pixels == 101 * 67
+}

@@ -1,0 +1,90 @@
+// Decides whether a camera passes, and what stands in its way.
+import ./calibration { FittedView, Outcome, has_two_directions }
+import ./camera { Lens }
+import ./coverage { Coverage, corners_in_cell }
+import ./frame { Frame }
+import ./grid { Cell, Grid }
+import ./screening { Screened }
+import ./views { View }
+
+// A camera passes only if its focal length's standard error is at most this share of it.
+pub const max_focal_doubt = 0.01
+
+// What a camera is held to. Every cell that isn't optional is required, and `max_error` applies to
+// each view.
+pub data Standard { frame: Frame, grid: Grid, optional: List<Cell>, max_error: F64 }
+
+pub data Inspection {
+  screened: Screened,
+  outcome: Outcome,
+  used: Coverage,             // This counts the usable views' corners, which alone can fill a cell.
+  unused: Coverage,           // This counts the rest.
+  empty_cells: List<Cell>,    // These are required, and have no usable view's corner.
+  folded_cells: List<Cell>,   // These are required, and the lens model can't undistort all of them.
+  retakes: List<FittedView>,  // These are over the error limit.
+}
+
+pub fn Inspection.passes(self) -> Bool {
+  @outcome is :calibrated(found)
+    and found.focal_doubt() <= max_focal_doubt
+    and @empty_cells.is_empty()
+    and @folded_cells.is_empty()
+    and @retakes.is_empty()
+}
+
+pub spec fn is_required(cell: Cell, standard: Standard) -> Bool {
+  cell.column < standard.grid.columns
+    and cell.row < standard.grid.rows
+    and not standard.optional.has(cell)
+}
+
+pub spec fn usable_corners(cell: Cell, screened: Screened, standard: Standard) -> Int {
+  corners_in_cell(screened.usable.map(each => each.view), cell, standard.grid, standard.frame)
+}
+
+pub fn inspect(views: [View], standard: Standard) -> Inspection {
+  // Each corner that was supplied is counted in its own cell, as either used or unused.
+  claim every cell: Cell {
+    result.used.in_cell(cell) + result.unused.in_cell(cell)
+      == corners_in_cell(views, cell, standard.grid, standard.frame)
+  }
+
+  // Exactly the empty required cells are listed.
+  claim every cell: Cell {
+    result.empty_cells.has(cell)
+      == (is_required(cell, standard) and usable_corners(cell, result.screened, standard) == 0)
+  }
+
+  // The harms: a calibration from too little, and a pass with a blind spot or a bad view.
+  claim if result.outcome is :calibrated(found) {
+    result.screened.usable.size >= 3 and has_two_directions(found.views)
+  }
+
+  claim if result.passes() {
+    every cell: Cell {
+      if is_required(cell, standard) { usable_corners(cell, result.screened, standard) != 0 }
+    }
+  }
+
+  claim if result.passes() {
+    result.outcome is :calibrated(found)
+      and found.views.size == result.screened.usable.size
+      and every view in found.views { view.error <= standard.max_error }
+  }
+
+  screened = screening.screen(views)
+  outcome = calibration.calibrate(screened.usable, standard.frame)
+  used = coverage.count(screened.usable_views(), standard.grid, standard.frame)
+  unused = coverage.count(screened.unusable_views(), standard.grid, standard.frame)
+  required = standard.grid.cells().filter(cell => not standard.optional.has(cell))
+  empty_cells = required.filter(cell => used.in_cell(cell) == 0)
+  folded_cells =
+    required.filter(cell => outcome is :calibrated(found) and folds_in(found.lens, cell, standard))
+  retakes = outcome.fitted_views().filter(view => not (view.error <= standard.max_error))
+  Inspection { screened, outcome, used, unused, empty_cells, folded_cells, retakes }
+}
+
+// What the lens can undistort is an ellipse, so it has the whole cell if it has the cell's corners.
+fn folds_in(lens: Lens, cell: Cell, standard: Standard) -> Bool {
+  standard.grid.area(cell, standard.frame).corners().any(point => not lens.can_undistort(point))
+}

@@ -1,0 +1,95 @@
+import vectors { vec2 }
+import ./studio { Optics, Shot, good_shots, hd }
+import ./views { Corner }
+
+const usual = Standard {
+  frame: hd,
+  grid: Grid { columns: 4, rows: 3 },
+  optional: [],
+  max_error: 0.5,
+}
+
+const bottom_right = Cell { column: 3, row: 2 }
+
+// These are exact, and miss only the bottom right cell.
+fn all_but_one_cell() -> List<View> {
+  var views = Optics {}.session(good_shots)
+  for edit view in views {
+    view.corners.retain(corner => corner.seen.x < 960.0 or corner.seen.y < 480.0)
+  }
+
+  views
+}
+
+test "good views pass" {
+  expect inspect(Optics { noise: each(0.0, 0.1, 0.25) }.session(good_shots), usual).passes()
+}
+
+test "an empty required cell fails a camera that has no error" {
+  inspection = inspect(all_but_one_cell(), usual)
+  expect inspection.outcome is :calibrated(found) and found.error < 1e-9
+  expect inspection.empty_cells == [bottom_right]
+  expect not inspection.passes()
+}
+
+test "an optional cell may be empty" {
+  expect inspect(all_but_one_cell(), Standard { ..usual, optional: [bottom_right] }).passes()
+  expect not inspect(all_but_one_cell(), Standard {
+    ..usual,
+    optional: [Cell { column: 0, row: 0 }],
+  }).passes()
+}
+
+test "an unusable view's corner is counted, but doesn't fill its cell" {
+  stray = View { name: "stray", corners: [Corner { column: 0, row: 0, seen: vec2(1200.0, 700.0) }] }
+  inspection = inspect(all_but_one_cell() + [stray], usual)
+  expect inspection.unused.in_cell(bottom_right) == 1
+  expect inspection.empty_cells == [bottom_right]
+  expect inspect(Optics {}.session(good_shots) + [stray], usual).passes()
+}
+
+test "one bad view fails a camera whose overall error is small" {
+  var views = Optics {}.session(good_shots)
+  views[1].corners[20].seen.x += 5.0
+  inspection = inspect(views, usual)
+  expect inspection.outcome is :calibrated(found) and found.error < 0.5
+  expect inspection.retakes.map(view => view.name) == ["v2"]
+  expect not inspection.passes()
+  expect inspect(views, Standard { ..usual, max_error: 1.0 }).passes()
+}
+
+test "a view that spoils the whole fit is still named" {
+  var views = Optics {}.session(good_shots.map(shot => Shot {
+    ..shot,
+    yaw: shot.yaw / 4.0,
+    pitch: shot.pitch / 4.0,
+  }))
+
+  views[1].corners[20].seen.x += 90.0
+  inspection = inspect(views, usual)
+  expect inspection.outcome is :refused(:same_way, _)
+  expect inspection.retakes.max_by(view => view.error)?.name == "v2"
+}
+
+test "slight tilts give a focal length that's too doubtful to pass" {
+  shots = good_shots.map(shot => Shot {
+    ..shot,
+    yaw: shot.yaw / 4.0,
+    pitch: shot.pitch / 4.0,
+    square: 40.0,
+  })
+
+  inspection = inspect(Optics { noise: 0.25 }.session(shots), usual)
+  expect inspection.outcome is :calibrated(_)
+  expect inspection.empty_cells == [] and inspection.folded_cells == [] and inspection.retakes == []
+  expect not inspection.passes()
+}
+
+test "a model that folds back inside a required cell doesn't pass" {
+  // This reaches 703 pixels from the principal point. The frame's corners are over 720 away.
+  views = Optics { k1: -0.3, k2: 0.0 }.session(good_shots)
+  inspection = inspect(views, usual)
+  expect inspection.folded_cells.map(cell => "{cell}") == ["A1", "D1", "A3", "D3"]
+  expect not inspection.passes()
+  expect inspect(views, Standard { ..usual, optional: inspection.folded_cells }).passes()
+}
