@@ -14,6 +14,8 @@ pub const max_focal_doubt = 0.01
 // each view.
 pub data Standard { frame: Frame, grid: Grid, optional: List<Cell>, max_error: F64 }
 
+pub fn Standard.allows(self, view: FittedView) -> Bool { view.error <= @max_error }
+
 pub data Inspection {
   screened: Screened,
   outcome: Outcome,
@@ -80,7 +82,7 @@ pub fn inspect(views: [View], standard: Standard) -> Inspection {
   empty_cells = required.filter(cell => used.in_cell(cell) == 0)
   folded_cells =
     required.filter(cell => outcome is :calibrated(found) and folds_in(found.lens, cell, standard))
-  retakes = outcome.fitted_views().filter(view => not (view.error <= standard.max_error))
+  retakes = outcome.fitted_views().filter(view => not standard.allows(view))
   Inspection { screened, outcome, used, unused, empty_cells, folded_cells, retakes }
 }
 

@@ -2,23 +2,33 @@
 import cli
 import io
 import system
-import ./coverage
 import ./frame { Frame }
-import ./grid { Grid }
+import ./grid { Cell, Grid }
+import ./inspection { Standard }
 import ./report
 import ./views
 
 // Measures a camera's lens from checkerboard corners, and says which extra views are needed.
 // FILE is a CSV table with the columns view, column, row, x and y. Without it, or with -, the table
-// is read from standard input.
+// is read from standard input. The exit code is 0 if the camera passes, and 1 if it doesn't.
 data Options {
   file: cli.FileOrDash?,
   frame: Frame,                               // the size of the pictures, in pixels
   grid: Grid = Grid { columns: 4, rows: 3 },  // the coverage cells
-} where grid.columns <= frame.width and grid.rows <= frame.height, "--grid is finer than the frame"
+  optional: List<Cell>,                       // a cell that may be empty, such as A1
+  max_error: ErrorLimit = 0.5,                // the most error that a view may have
+}
+  where grid.columns <= frame.width and grid.rows <= frame.height, "--grid is finer than the frame",
+    optional.all(cell => grid.has(cell)), "an --optional cell is outside the grid"
+
+type ErrorLimit = F64 where it > 0.0 and it.is_finite(), "must be above 0"
 
 Options is cli.Cli {
-  file as "FILE", frame as "--frame WIDTHxHEIGHT", grid as "--grid COLUMNSxROWS"
+  file as "FILE",
+  frame as "--frame WIDTHxHEIGHT",
+  grid as "--grid COLUMNSxROWS",
+  optional as "--optional CELL",
+  max_error as "--max-error PIXELS"
 }
 
 // The ways that a run can end without a report. Each one holds the message for the user.
@@ -34,12 +44,24 @@ fn read_views(options: Options) -> List<views.View> {
 }
 
 fn run(options: Options) -> u8 {
-  counts = coverage.count(read_views(options), options.grid, options.frame)
-  io.with_stdout(add => add(report.coverage_map(counts, options.grid))) catch e {
+  // Only a camera that passes gets the exit code 0.
+  claim if succeeds and result == 0 {
+    any inspection.inspect returned found { found.passes() }
+  }
+
+  standard = Standard {
+    frame: options.frame,
+    grid: options.grid,
+    optional: options.optional,
+    max_error: options.max_error,
+  }
+
+  inspected = inspection.inspect(read_views(options), standard)
+  io.with_stdout(add => add(report.render(inspected, standard))) catch e {
     fail Failure.lost_output("the report is incomplete: {e}")
   }
 
-  0
+  if inspected.passes() { 0 } else { 1 }
 }
 
 fn report_error(exit_code: u8, message: Str) -> u8 {

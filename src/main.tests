@@ -3,25 +3,85 @@ import server/scenarios { CommandResult, run_command, start_command }
 
 const header = "view,column,row,x,y\n"
 
+const six_views: [u8] = embed "../examples/six-views.csv"
+const six_views_report: [u8] = embed "../test/six-views.out"
+
 fn with_tool(scene: fn()) {
-  scenarios.run(
-    main,
-    autostart: false,
-    files: [("one.csv", "view,column,row,x,y\na,0,0,1,1\n")],
-    scene,
-  )
+  scenarios.run(main, autostart: false, files: [("six.csv", six_views)], scene)
+}
+
+// Returns the example's table, without the views whose names have this word.
+fn example_without(word: Str) -> Text {
+  six_views.utf8_lossy()
+    .lines()
+    .filter(line => not line.contains(word))
+    .map(line => "{line}\n")
+    .join("")
 }
 
 fn refused(message: Str) -> CommandResult {
   CommandResult { exit_code: 2, stderr: "calibrate: {message}\n" }
 }
 
-test "the table comes from a file or from standard input" with scenarios {
+test "a good camera passes, from a file or from standard input" with scenarios {
   with_tool(() => {
-    from_file = run_command("--frame 640x480 one.csv")
-    expect from_file.stdout == "   A  B  C  D\n1  1  0  0  0\n2  0  0  0  0\n3  0  0  0  0\n"
-    expect run_command("--frame 640x480", input: "{header}a,0,0,1,1\n") == from_file
-    expect run_command("--frame 640x480 -", input: "{header}a,0,0,1,1\n") == from_file
+    passed = CommandResult { stdout: six_views_report.utf8_lossy() }
+    expect run_command("--frame 1280x720 six.csv") == passed
+    expect run_command("--frame 1280x720", input: six_views) == passed
+    expect run_command("--frame 1280x720 -", input: six_views) == passed
+  })
+}
+
+test "empty cells fail a camera, unless they're optional" with scenarios {
+  with_tool(() => {
+    input = example_without("right") + "stray,0,0,1200,700\n"
+    failed = run_command("--frame 1280x720 --optional d1", input: input)
+    expect failed.exit_code == 1 and failed.stdout.ends_with("\nFAIL\n")
+    expect failed.stdout.contains("unusable: it has fewer than 6 corners")
+    expect failed.stdout.contains("""
+            A   B   C      D
+        1  27  19   5    (0)
+        2  24  47  39    [0]
+        3  27  16  10  [0]+1
+      """)
+
+    expect run_command(
+      "--frame 1280x720 --optional D1 --optional D2 --optional D3",
+      input: input,
+    ).exit_code == 0
+    expect run_command("--frame 1280x720 --grid 2x2", input: input).exit_code == 0
+  })
+}
+
+test "the error limit can be tightened" with scenarios {
+  with_tool(() => {
+    failed = run_command("--frame 1280x720 --max-error 0.213 six.csv")
+    expect failed.exit_code == 1
+    expect failed.stdout.contains("0.216  over the limit")
+      and failed.stdout.count("over the limit") == 1
+  })
+}
+
+test "two views get a map and their mappings' errors, but no lens" with scenarios {
+  with_tool(() => {
+    two = run_command("--frame 1280x720", input: example_without("-"))
+    expect two.exit_code == 1
+    expect two.stdout.starts_with(
+      "Views      corners  mapping error (px)\n  middle        54               0.588\n"
+    )
+    expect two.stdout.contains("2  [0]  ") and not two.stdout.contains("focal length")
+    expect two.stdout.ends_with("\nNO CALIBRATION: fewer than three views are usable\n")
+    expect run_command("--frame 1280x720", input: header).exit_code == 1
+  })
+}
+
+test "options that make no sense are refused" with scenarios {
+  with_tool(() => {
+    expect run_command("--frame 3x3") == refused("--grid is finer than the frame (see --help)")
+    expect run_command("--frame 640x480 --optional E1")
+      == refused("an --optional cell is outside the grid (see --help)")
+    expect run_command("--frame 640x480 --max-error 0")
+      == refused("--max-error: must be above 0 (see --help)")
   })
 }
 
@@ -36,7 +96,7 @@ test "bad input is refused, with its line" with scenarios {
 
 test "a reader that goes away ends the tool with 141" with scenarios {
   with_tool(() => {
-    process = start_command("--frame 640x480 one.csv")
+    process = start_command("--frame 1280x720 six.csv")
     process.close_output()
     expect process.wait_for_exit(1m) == 141
   })

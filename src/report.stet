@@ -1,16 +1,135 @@
-// Words the results for the technician.
+// Words an inspection for the technician.
 import unicode
-import ./coverage { Coverage }
-import ./grid { Cell, Grid, column_name }
+import ./calibration { Calibration, FirstModel, FittedView }
+import ./camera { Lens }
+import ./grid { Cell, column_name }
+import ./inspection { Inspection, Standard }
 
-pub fn coverage_map(coverage: Coverage, grid: Grid) -> Text {
-  var rows: List<List<Text>> = [
-    [""] + List.filled_by(grid.columns, column => "{column_name(column)}"),
-  ]
-  for row in 0..grid.rows {
-    counts = List.filled_by(grid.columns, column => "{coverage.in_cell(Cell { column, row })}")
-    rows.push(["{row + 1}"] + counts)
+pub fn render(inspection: Inspection, standard: Standard) -> Text {
+  var sections = List<Text>()
+  if inspection.outcome is :calibrated(found) { sections.push(lens_section(found)) }
+  sections.push(views_section(inspection, standard))
+  sections.push(coverage_section(inspection, standard))
+  sections.push("{verdict(inspection)}\n")
+  sections.join("\n")
+}
+
+fn verdict(inspection: Inspection) -> Str {
+  if inspection.passes() { return "PASS" }
+  match inspection.outcome {
+    :calibrated(_) => "FAIL"
+    :refused(:too_few_views, _) => "NO CALIBRATION: fewer than three views are usable"
+    :refused(:same_way, _) => "NO CALIBRATION: the views all face the same way"
+    :refused(:undetermined, _) => "NO CALIBRATION: the views don't determine the lens"
+  }
+}
+
+table Parameter | label: Str               | places: u8 {
+  fx            | "focal length x (px)"    | 2
+  fy            | "focal length y (px)"    | 2
+  cx            | "principal point x (px)" | 2
+  cy            | "principal point y (px)" | 2
+  k1            | "radial distortion k1"   | 5
+  k2            | "radial distortion k2"   | 5
+}
+
+fn Parameter.of_lens(self, lens: Lens) -> Text {
+  value = match self {
+    :fx => lens.fx
+    :fy => lens.fy
+    :cx => lens.cx
+    :cy => lens.cy
+    :k1 => lens.k1
+    :k2 => lens.k2
   }
 
-  unicode.format_table(rows, List.filled(grid.columns + 1, unicode.Align.right))
+  value.to_fixed(@places)
+}
+
+fn lens_section(found: Calibration) -> Text {
+  var rows: List<List<Text>> = [["Lens", "value", "std. error", first_heading(found.first)]]
+  for parameter in Parameter.all {
+    values =
+      [found.lens, found.standard_errors, found.first.lens].map(lens => parameter.of_lens(lens))
+    rows.push(["  {parameter.label}"] + values)
+  }
+
+  rows.push(["  overall error (px)", found.error.to_fixed(3)])
+  unicode.format_table(rows, [:left, :right, :right, :right])
+}
+
+fn first_heading(first: FirstModel) -> Text {
+  match first.method {
+    :zhang => "first model (Zhang)"
+    :zhang_centered => "first model (Zhang, centered)"
+    :guess => "first model (guessed)"
+  }
+}
+
+// The usable views come first. With no calibration, the only error that a view has is its
+// mapping's.
+fn views_section(inspection: Inspection, standard: Standard) -> Text {
+  is_calibrated = inspection.outcome is :calibrated(_)
+  var rows: List<List<Text>> = [["Views", "corners", "tilt (deg)", "error (px)"]]
+  if not is_calibrated { rows = [["Views", "corners", "mapping error (px)"]] }
+
+  for at, each in inspection.screened.usable {
+    cells = match inspection.outcome {
+      :calibrated(found) => fitted_cells(found.views[at], standard)
+      :refused(_, _) => [each.homography.error.to_fixed(3)]
+    }
+
+    rows.push(["  {each.view.name}", "{each.view.corners.size}"] + cells)
+  }
+
+  for each in inspection.screened.unusable {
+    blanks: List<Text> = if is_calibrated { ["-", "-"] } else { ["-"] }
+    rows.push(
+      ["  {each.view.name}", "{each.view.corners.size}"]
+        + blanks
+        + ["unusable: {each.flaw.message}"]
+    )
+  }
+
+  numbers = List.filled(rows[0].size - 1, unicode.Align.right)
+  unicode.format_table(rows, [unicode.Align.left] + numbers)
+}
+
+fn fitted_cells(view: FittedView, standard: Standard) -> List<Text> {
+  tilt = view.normal.xy().length().atan2(view.normal.z.abs()).to_degrees()
+  cells: List<Text> = [tilt.to_fixed(0), view.error.to_fixed(3)]
+  if standard.allows(view) { cells } else { cells + ["over the limit"] }
+}
+
+fn coverage_section(inspection: Inspection, standard: Standard) -> Text {
+  columns = standard.grid.columns
+  var rows: List<List<Text>> = [[""] + List.filled_by(columns, column => "{column_name(column)}")]
+  for row in 0..standard.grid.rows {
+    counts =
+      List.filled_by(columns, column => cell_text(Cell { column, row }, inspection, standard))
+    rows.push(["  {row + 1}"] + counts)
+  }
+
+  var text = "Corners in each part of the frame\n"
+  text += unicode.format_table(rows, List.filled(columns + 1, unicode.Align.right))
+  if not inspection.empty_cells.is_empty() { text += "  [0] is a required cell that's empty.\n" }
+  if not standard.optional.is_empty() { text += "  (n) is an optional cell.\n" }
+  if not inspection.screened.unusable.is_empty() {
+    text += "  +n counts the corners of unusable views, which don't fill a cell.\n"
+  }
+
+  text
+}
+
+fn cell_text(cell: Cell, inspection: Inspection, standard: Standard) -> Text {
+  (used, unused) = (inspection.used.in_cell(cell), inspection.unused.in_cell(cell))
+  count = if inspection.empty_cells.has(cell) {
+    "[{used}]"
+  } else if standard.optional.has(cell) {
+    "({used})"
+  } else {
+    "{used}"
+  }
+
+  if unused == 0 { count } else { "{count}+{unused}" }
 }

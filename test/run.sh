@@ -19,7 +19,8 @@ expect_text() {
 }
 
 printf 'view,column,row,x,y\na,0,0,1,1\n' > one.csv
-expect_exit 0 "$PROGRAM" --frame 640x480 one.csv
+expect_exit 1 "$PROGRAM" --frame 640x480 one.csv
+expect_text out 'NO CALIBRATION'
 
 expect_exit 2 "$PROGRAM" --frame 640x480 missing
 expect_text err 'no such file or folder'
