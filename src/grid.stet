@@ -106,3 +106,12 @@ pub fn Grid.area(self, cell: Cell, frame: Frame) -> Area {
 pub fn Area.corners(self) -> List<Point> {
   [@top, @bottom].flat_map(y => [@left, @right].map(x => vec2(F64(x), F64(y))))
 }
+
+pub fn Area.joined(self, other: Area) -> Area {
+  Area {
+    left: min(@left, other.left),
+    right: max(@right, other.right),
+    top: min(@top, other.top),
+    bottom: max(@bottom, other.bottom),
+  }
+}

@@ -58,7 +58,8 @@ test "the error limit can be tightened" with scenarios {
     failed = run_command("--frame 1280x720 --max-error 0.213 six.csv")
     expect failed.exit_code == 1
     expect failed.stdout.contains("0.216  over the limit")
-      and failed.stdout.count("over the limit") == 1
+      and failed.stdout.count("  over the limit\n") == 1
+    expect failed.stdout.contains("Retake bottom-left:") and failed.stdout.count("Retake") == 1
   })
 }
 
@@ -72,6 +73,15 @@ test "two views get a map and their mappings' errors, but no lens" with scenario
     expect two.stdout.contains("2  [0]  ") and not two.stdout.contains("focal length")
     expect two.stdout.ends_with("\nNO CALIBRATION: fewer than three views are usable\n")
     expect run_command("--frame 1280x720", input: header).exit_code == 1
+  })
+}
+
+test "a view's name can't forge a verdict" with scenarios {
+  with_tool(() => {
+    input = six_views.utf8_lossy().replace("leaning", "\"x\nPASS\n\u{1b}[2J\"")
+    failed = run_command("--frame 1280x720 --max-error 0.1", input: input)
+    expect failed.stdout.contains("Views needed\n  1. Retake bottom-left:")
+    expect not failed.stdout.lines().has("PASS") and not failed.stdout.contains("\u{1b}")
   })
 }
 

@@ -1,5 +1,7 @@
 // Words an inspection for the technician.
+import printf
 import unicode
+import ./advice
 import ./calibration { Calibration, FirstModel, FittedView }
 import ./camera { Lens }
 import ./grid { Cell, column_name }
@@ -10,6 +12,7 @@ pub fn render(inspection: Inspection, standard: Standard) -> Text {
   if inspection.outcome is :calibrated(found) { sections.push(lens_section(found)) }
   sections.push(views_section(inspection, standard))
   sections.push(coverage_section(inspection, standard))
+  if not inspection.passes() { sections.push(advice_section(inspection, standard)) }
   sections.push("{verdict(inspection)}\n")
   sections.join("\n")
 }
@@ -132,4 +135,17 @@ fn cell_text(cell: Cell, inspection: Inspection, standard: Standard) -> Text {
   }
 
   if unused == 0 { count } else { "{count}+{unused}" }
+}
+
+fn advice_section(inspection: Inspection, standard: Standard) -> Text {
+  var text = "Views needed\n"
+  for at, step in advice.needed_views(inspection, standard) {
+    text += "  {at + 1}. {printf.replace_control_chars(step)}\n"
+  }
+
+  if inspection.retakes.size > 1 {
+    text += "  Start with the first retake, since one bad view raises the others' errors.\n"
+  }
+
+  text
 }

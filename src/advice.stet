@@ -1,0 +1,76 @@
+// Says which extra views a camera needs.
+import ./calibration { FittedView, min_views }
+import ./grid { Cell, Grid }
+import ./inspection { Inspection, Standard, max_focal_doubt }
+
+// Returns one instruction for each thing to do.
+pub fn needed_views(inspection: Inspection, standard: Standard) -> List<Text> {
+  // A bad view raises the other views' errors too, so the worst comes first.
+  var steps = inspection.retakes.sorted_by(view => -view.error).map(view => retake(view, standard))
+  if more_tilts(inspection) is some(step) { steps.push(step) }
+
+  for region, cells in by_region(inspection.empty_cells, standard.grid) {
+    steps.push("Add a view with corners in the {region} of the frame: {place(cells, standard)}.")
+  }
+
+  for region, cells in by_region(inspection.folded_cells, standard.grid) {
+    steps.push(
+      "Add a view with corners farther out in the {region}, where the lens model folds back: {place(cells, standard)}."
+    )
+  }
+
+  steps
+}
+
+fn retake(view: FittedView, standard: Standard) -> Text {
+  corner = view.worst.corner
+  "Retake {view.name}: its error is {view.error.to_fixed(3)} px, over the limit of {standard.max_error}. "
+    + "Its worst corner (column {corner.column}, row {corner.row}) is off by {view.worst.distance.to_fixed(2)} px."
+}
+
+const two_tilts = "one turned 30 degrees left or right, and one turned 30 degrees up or down"
+
+fn more_tilts(inspection: Inspection) -> Text? {
+  match inspection.outcome {
+    :refused(:too_few_views, _) => {
+      missing =
+        (min_views - inspection.screened.usable.size).with_noun("usable view", "usable views")
+      "Add {missing}, so that there are three with the board tilted different ways, by about 30 degrees."
+    }
+    :refused(:same_way, _) => "Add two views with the board facing new ways: {two_tilts}."
+    :refused(:undetermined, _) => "Add two views with the board close to the camera: {two_tilts}."
+    :calibrated(found) => {
+      // A bad view inflates the doubt, so retaking it may be all that's needed.
+      if found.focal_doubt() <= max_focal_doubt or not inspection.retakes.is_empty() { return none }
+
+      "Add two views with the board close to the camera: {two_tilts}. "
+        + "The focal length is uncertain by {percent(found.focal_doubt())}, over the limit of {percent(max_focal_doubt)}."
+    }
+  }
+}
+
+fn percent(share: F64) -> Text { "{(100.0 * share).to_fixed(2)}%" }
+
+const regions: [[Str; 3]; 3] = [
+  ["top left", "top middle", "top right"],
+  ["middle left", "center", "middle right"],
+  ["bottom left", "bottom middle", "bottom right"],
+]
+
+// One board easily covers a ninth of the frame, so this groups cells by the ninth that has their
+// centers.
+fn by_region(cells: [Cell], grid: Grid) -> Map<Text, List<Cell>> {
+  cells.group_by(cell => "{regions[third(cell.row, grid.rows)][third(cell.column, grid.columns)]}")
+}
+
+fn third(band: Int, bands: Int) -> Int { 3 * (2 * band + 1) / (2 * bands) }
+
+// Names the cells, and the rectangle of pixels that holds them all.
+fn place(cells: [Cell], standard: Standard) -> Text {
+  require not cells.is_empty()
+
+  var area = standard.grid.area(cells[0], standard.frame)
+  for cell in cells { area = area.joined(standard.grid.area(cell, standard.frame)) }
+  names = cells.map(cell => "{cell}").join(", ")
+  "{names} (x {area.left}-{area.right}, y {area.top}-{area.bottom})"
+}

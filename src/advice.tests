@@ -1,0 +1,67 @@
+import ./studio { Optics, Shot, good_shots, hd }
+import ./views { View }
+
+const usual = Standard {
+  frame: hd,
+  grid: Grid { columns: 4, rows: 3 },
+  optional: [],
+  max_error: 0.5,
+}
+
+fn advice_for(views: [View]) -> List<Text> { needed_views(inspection.inspect(views, usual), usual) }
+
+test "empty cells are grouped by where they are" {
+  expect advice_for(Optics {}.session(good_shots[..3] + good_shots[4..5])) == [
+    "Add a view with corners in the top right of the frame: D1 (x 960-1279, y 0-239).",
+    "Add a view with corners in the middle right of the frame: D2 (x 960-1279, y 240-479).",
+    "Add a view with corners in the bottom right of the frame: D3 (x 960-1279, y 480-719).",
+  ]
+
+  expect advice_for([])
+    .has("Add a view with corners in the center of the frame: B2, C2 (x 320-959, y 240-479).")
+}
+
+test "with no views, each required cell of any grid is asked for once" (
+  grid: Grid,
+  optional: List<Cell>,
+) {
+  standard = Standard { ..usual, grid, optional }
+  text = needed_views(inspection.inspect([], standard), standard).join("\n")
+  asked = text.replace(",", "").words().filter_map(word => Cell.read(word))
+  expect asked.sorted_by(cell => (cell.row, cell.column))
+    == grid.cells().filter(cell => not optional.has(cell))
+}
+
+test "it says how many views are missing" {
+  (count, wanted) = each((0, "3 usable views"), (2, "1 usable view"))
+  expect advice_for(Optics {}.session(good_shots[..count]))[0].starts_with("Add {wanted},")
+}
+
+test "following the advice mends views that face the same way" {
+  optics = Optics { noise: 0.2 }
+  level = good_shots.map(shot => Shot { ..shot, yaw: 0.0, pitch: 0.0 })
+  expect advice_for(optics.session(level))
+    == ["Add two views with the board facing new ways: {two_tilts}."]
+  expect advice_for(optics.session(level + [Shot { yaw: 30.0 }, Shot { pitch: 30.0 }])) == []
+}
+
+test "the view with two corners swapped is the first to retake" {
+  var views = Optics { noise: 0.2 }.session(good_shots)
+  at = each(0..6)
+  edit corners = views[at].corners
+  (corners[20].seen, corners[21].seen) = (corners[21].seen, corners[20].seen)
+  expect advice_for(views)[0].starts_with("Retake v{at + 1}:")
+}
+
+test "there's advice exactly when the camera doesn't pass" {
+  optics = Optics { noise: each(0.1, 0.3, 0.6), k2: each(0.08, -0.02) }
+  steepness = each(0.0, 0.25, 1.0)
+  shots = good_shots[..each(2, 5, 6)].map(shot => Shot {
+    ..shot,
+    yaw: shot.yaw * steepness,
+    pitch: shot.pitch * steepness,
+  })
+
+  inspected = inspection.inspect(optics.session(shots), usual)
+  expect needed_views(inspected, usual).is_empty() == inspected.passes()
+}
