@@ -1,4 +1,5 @@
 // These tests run the real main on a simulated machine.
+import random
 import server/scenarios { CommandResult, run_command, start_command }
 
 const header = "view,column,row,x,y\n"
@@ -110,4 +111,44 @@ test "a reader that goes away ends the tool with 141" with scenarios {
     process.close_output()
     expect process.wait_for_exit(1m) == 141
   })
+}
+
+// Whatever the table, the program has to end with a report or a message, and never with a panic.
+fn expect_sound_report(table: Str) {
+  standard = Standard {
+    frame: Frame { width: 1280, height: 720 },
+    grid: Grid { columns: 4, rows: 3 },
+    optional: [],
+    max_error: 0.5,
+  }
+
+  parsed = views.parse(table, standard.frame) catch _ { return }
+  text = report.render(inspection.inspect(parsed, standard), standard)
+  expect not text.contains("NaN") and not text.contains(" inf")
+}
+
+test "a damaged table doesn't crash the program" (position: u16, new_byte: u8?) {
+  var input = copy example_without("right").bytes
+  index = Int(position) % input.size
+  if new_byte is some(byte) { input[index] = byte } else { input.truncate(index) }
+  expect_sound_report(input.utf8_lossy())
+}
+
+// Each of these views passes for a board, but no one camera could have taken them all.
+test "views from impossible cameras don't crash the program" (seed: u32) {
+  var rng = random.new(seed), table = "{header}"
+  for view in 0..rng.between(3, 5) {
+    first = [0, 65533][rng.below(2)]
+    size = [1e-150, 1e-6, 1.0, 50.0, 50.0, 100.0][rng.below(6)]
+    (left, top) = if size < 1.0 { (0.0, 0.0) } else { (700.0 * rng.float(), 100.0 * rng.float()) }
+    (shear, lean, noise) = (rng.float(), F64(rng.below(3)) * rng.float(), F64(rng.below(2)) * 0.05)
+    for corner in 0..rng.between(6, 9) {
+      (column, row) = (corner % 3, corner / 3)
+      scale = size / (1.0 + lean * F64(column))
+      x = left + scale * (F64(column) + shear * F64(row) + noise * rng.float())
+      table += "v{view},{first + column},{row},{x},{top + scale * F64(row)}\n"
+    }
+  }
+
+  expect_sound_report(table)
 }

@@ -1,0 +1,62 @@
+#!/usr/bin/env python3
+"""Runs the built program on long sessions with a 20-megapixel camera and a 17x12 board."""
+import math
+import os
+import random
+import subprocess
+import sys
+
+WIDTH, HEIGHT = 5472, 3648
+FX, FY, CX, CY, K1, K2 = 3660.0, 3655.0, 2750.0, 1810.0, -0.27, 0.11
+
+
+def turned(a, b, angle):
+    return a * math.cos(angle) - b * math.sin(angle), a * math.sin(angle) + b * math.cos(angle)
+
+
+def session(views, steepest):
+    """Returns a line of the table for each corner that's in the frame."""
+    rng = random.Random(1)
+    lines = []
+    for view in range(views):
+        yaw, pitch = (rng.uniform(-steepest, steepest) for _ in range(2))
+        spin, distance = rng.uniform(-3, 3), rng.uniform(25, 45)
+        aim_x, aim_y = rng.uniform(-0.7, 0.7), rng.uniform(-0.45, 0.45)
+        for row in range(12):
+            for column in range(17):
+                x, y = turned(column - 8, row - 5.5, spin)
+                y, z = turned(y, 0, pitch)
+                x, z = turned(x, z, yaw)
+                u = (x + aim_x * distance) / (z + distance)
+                v = (y + aim_y * distance) / (z + distance)
+                r2 = u * u + v * v
+                bend = 1 + K1 * r2 + K2 * r2 * r2
+                seen_x = round(CX + FX * u * bend + rng.gauss(0, 0.2), 3)
+                seen_y = round(CY + FY * v * bend + rng.gauss(0, 0.2), 3)
+                if 0 <= seen_x < WIDTH and 0 <= seen_y < HEIGHT:
+                    lines.append(f"v{view},{column},{row},{seen_x},{seen_y}\n")
+    return lines
+
+
+def calibrate(lines, *options):
+    run = subprocess.run(
+        [os.environ["PROGRAM"], "--frame", f"{WIDTH}x{HEIGHT}", *options],
+        input="view,column,row,x,y\n" + "".join(lines), capture_output=True, text=True)
+    assert run.stderr == "", run.stderr
+    return run.returncode, run.stdout.splitlines()
+
+
+views = int(sys.argv[1]) if len(sys.argv) > 1 else 500
+
+lines = session(views, steepest=0.6)
+code, report = calibrate(lines, "--grid", "26x26")
+assert (code, report[-1]) == (0, "PASS"), report[-20:]
+lens = [float(line.split()[-3]) for line in report[1:7]]
+for found, true, tolerance in zip(lens, [FX, FY, CX, CY, K1, K2], [0.5] * 4 + [2e-4] * 2):
+    assert abs(found - true) < tolerance, lens
+
+top = report.index("Corners in each part of the frame") + 2
+assert sum(int(count) for row in report[top:top + 26] for count in row.split()[1:]) == len(lines)
+
+code, report = calibrate(session(views, steepest=0))
+assert (code, report[-1]) == (1, "NO CALIBRATION: the views all face the same way"), report[-20:]
