@@ -20,3 +20,26 @@ SPEC.md is a brief, and leaves these open. Each has the answer that the program 
    each such cell.
 5. A camera never passes while one of its usable views is over the error limit.
 6. The lens that I'm given is the one that took my pictures, as nearly as their noise allows.
+
+## Other rules
+- A corner has to be in the frame (0 ≤ x < width, 0 ≤ y < height), its view has to have a name, and
+  no view may give the same column and row twice. Otherwise the whole table is refused.
+- Columns and rows run from 0 to 65535, and a frame's sides from 1 to 1,000,000 pixels.
+- The table's columns may come in any order and case, others are ignored, and a view's lines needn't
+  be together.
+- A corner on the line between two cells is in the one to the right, or below.
+- A view is unusable if it has fewer than 6 corners, all or all but one of them are on one line of
+  the board, its mapping misses them by over 10% of their spread, the board is tilted more than about
+  84 degrees, or it has exactly the positions of an earlier usable view.
+- An unusable view is listed with its reason, after the usable ones, and doesn't stop a pass.
+- A usable view is never dropped for its error. It fails the camera until it's retaken.
+- The fit starts from Zhang's model, from his with a centered principal point, and from a guess, in
+  case distortion misleads the first two. The report shows the start that ended best.
+- Views that don't determine the lens also give no calibration. That's when noise or a small board's
+  mirrored tilt could explain their differences, the principal point is outside the frame, or the
+  focal length's standard error is over 4%.
+- With no calibration there are no lens parameters, and the table of views has each mapping's error.
+  The map and the advice are still printed.
+- A camera fails if its focal length's standard error is over 1%, or if the fitted distortion folds
+  back inside a required cell, so that part of it couldn't be undistorted.
+- Standard errors suppose at least 0.1 px of noise in the corners.
