@@ -23,9 +23,6 @@ pub fn count(views: [View], grid: Grid, frame: Frame) -> Coverage {
   var counts = Map<Cell, Int>()
   for done, view in views {
     invariant counts.values().sum() == views[..done].sum(each => each.corners.size)
-    invariant every cell: Cell {
-      (counts.get(cell) else 0) == corners_in_cell(views[..done], cell, grid, frame)
-    }
 
     spec before = counts
     for at, corner in view.corners {

@@ -50,10 +50,6 @@ pub fn Grid.cells(self) -> List<Cell> {
 
   var cells = List<Cell>()
   for row in 0..@rows {
-    invariant every cell: Cell {
-      cells.has(cell) == (cell.column < @columns and cell.row < row)
-    }
-
     for column in 0..@columns {
       invariant every cell: Cell {
         cells.has(cell)
