@@ -1,5 +1,4 @@
 // The small dense linear algebra that calibration needs.
-import arrays
 
 // Jacobi's method converges quadratically, so it needs about ten sweeps unless it's given a NaN.
 const max_sweeps = 50
@@ -30,7 +29,11 @@ pub fn Matrix.add_outer<n>(edit self, a: [F64; n], b: [F64; n]) {
   for i in 0..n { add_scaled(edit @rows[i], a[i], b) }
 }
 
-pub fn Matrix.apply<n>(self, x: [F64; n]) -> [F64; n] { arrays.map(@rows, row => dot(row, x)) }
+pub fn Matrix.apply<n>(self, x: [F64; n]) -> [F64; n] {
+  var product = [0.0; n]
+  for i in 0..n { product[i] = dot(@rows[i], x) }
+  product
+}
 
 // Returns the unit eigenvector of a symmetric matrix's smallest eigenvalue. For the sum of some
 // equations' outer products, that's the unit vector that comes closest to satisfying them all.

@@ -1,6 +1,10 @@
 import random
 
-fn random_vector(edit rng: random.Rng) -> [F64; 5] { arrays.filled_by(_ => rng.normal()) }
+fn random_vector(edit rng: random.Rng) -> [F64; 5] {
+  var vector = [0.0; 5]
+  for edit entry in vector { entry = rng.normal() }
+  vector
+}
 
 test "solving undoes applying" (seed: u32) {
   var rng = random.new(seed), matrix = Matrix<5>.identity()

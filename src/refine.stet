@@ -2,7 +2,6 @@
 // method. Each pose affects only its own view, so the poses are eliminated from each step's
 // equations one at a time (a Schur complement). A step then takes time in proportion to the number
 // of corners.
-import arrays
 import vectors { vec3 }
 import extra/space
 import ./camera { Lens, Pose, Vec3 }
@@ -92,7 +91,8 @@ fn Block.add(edit self, slopes: Parameters, miss: F64) {
 fn Block.standard_errors(self, noise: F64) -> Parameters? {
   factor = try @products.cholesky()
   units = Matrix<6>.identity().rows
-  errors: Parameters = arrays.filled_by(i => noise * factor.solve(units[i])[i].sqrt())
+  var errors = [0.0; 6]
+  for i in 0..6 { errors[i] = noise * factor.solve(units[i])[i].sqrt() }
   errors
 }
 
@@ -168,7 +168,8 @@ fn Equations.eliminate_poses(self, damping: F64) -> Reduced? {
   for view in @views {
     factor = try view.pose.damped(damping).products.cholesky()
     alone = factor.solve(view.pose.pull)
-    response = arrays.map(view.coupling.rows, row => factor.solve(row))
+    var response = [[0.0; 6]; 6]
+    for i in 0..6 { response[i] = factor.solve(view.coupling.rows[i]) }
     add_scaled(edit lens.pull, -1.0, view.coupling.apply(alone))
     for i in 0..6 {
       add_scaled(edit lens.products.rows[i], -1.0, view.coupling.apply(response[i]))
