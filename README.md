@@ -68,14 +68,14 @@ d = 1 + k1·r² + k2·r⁴. [NOTES.md](NOTES.md) says exactly what makes a view 
 **Proved,** for every set of views that gets a report:
 - Each corner is counted in exactly one coverage cell, the one that has its pixel.
 - A camera never passes with a required cell that has no usable view's corner, and exactly those
-  cells are marked as empty.
+  cells are found to be empty.
 - Fewer than three usable views give no calibration.
 - There's no calibration unless two of the boards, as they were fitted, are at least 10 degrees
   from parallel.
 - A camera never passes with a usable view whose computed error is over the limit.
 - After a report, the exit code is 0 only if the camera passes.
 
-**Only tested:** reading the table and the options, deciding which views are usable, the wording of
+**Only tested:** reading the table and the options, deciding which views are usable, the printing of
 the report and its advice, and all of the numerical work, including the boards' fitted directions and
 the errors. The tests photograph boards through known lenses, and expect those lenses back within
 their standard errors, and no calibration from parallel boards. No real camera has been tried.

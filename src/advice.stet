@@ -1,5 +1,5 @@
 // Says which extra views a camera needs.
-import ./calibration { FittedView, min_views }
+import ./calibration { FittedView, Miss, min_views }
 import ./grid { Cell, Grid }
 import ./inspection { Inspection, Standard, max_focal_doubt }
 
@@ -15,7 +15,8 @@ pub fn needed_views(inspection: Inspection, standard: Standard) -> List<Text> {
 
   for region, cells in by_region(inspection.folded_cells, standard.grid) {
     steps.push(
-      "Add a view with corners farther out in the {region}, where the lens model folds back: {place(cells, standard)}."
+      "Add a view with corners farther out in the {region}, "
+        + "where the lens model folds back: {place(cells, standard)}."
     )
   }
 
@@ -23,9 +24,10 @@ pub fn needed_views(inspection: Inspection, standard: Standard) -> List<Text> {
 }
 
 fn retake(view: FittedView, standard: Standard) -> Text {
-  corner = view.worst.corner
-  "Retake {view.name}: its error is {view.error.to_fixed(3)} px, over the limit of {standard.max_error}. "
-    + "Its worst corner (column {corner.column}, row {corner.row}) is off by {view.worst.distance.to_fixed(2)} px."
+  Miss { corner, distance } = view.worst
+  "Retake {view.name}: its error is {view.error.to_fixed(3)} px, "
+    + "over the limit of {standard.max_error}. Its worst corner "
+    + "(column {corner.column}, row {corner.row}) is off by {distance.to_fixed(2)} px."
 }
 
 const two_tilts = "one turned 30 degrees left or right, and one turned 30 degrees up or down"
@@ -35,7 +37,8 @@ fn more_tilts(inspection: Inspection) -> Text? {
     :refused(:too_few_views, _) => {
       missing =
         (min_views - inspection.screened.usable.size).with_noun("usable view", "usable views")
-      "Add {missing}, so that there are three with the board tilted different ways, by about 30 degrees."
+      "Add {missing}, so that there are three "
+        + "with the board tilted different ways, by about 30 degrees."
     }
     :refused(:same_way, _) => "Add two views with the board facing new ways: {two_tilts}."
     :refused(:undetermined, _) => "Add two views with the board close to the camera: {two_tilts}."
@@ -44,7 +47,8 @@ fn more_tilts(inspection: Inspection) -> Text? {
       if found.focal_doubt() <= max_focal_doubt or not inspection.retakes.is_empty() { return none }
 
       "Add two views with the board close to the camera: {two_tilts}. "
-        + "The focal length is uncertain by {percent(found.focal_doubt())}, over the limit of {percent(max_focal_doubt)}."
+        + "The focal length is uncertain by {percent(found.focal_doubt())}, "
+        + "over the limit of {percent(max_focal_doubt)}."
     }
   }
 }
