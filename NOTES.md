@@ -11,10 +11,14 @@ SPEC.md is a brief, and leaves these open. Each has the answer that the program 
   technician sets another limit.
 - **When do views "face the same way"?** When no two boards are 10 degrees apart. Moving the board
   or spinning it in its own plane doesn't make a new direction.
+- **Can a bad view supply the second direction?** No. A misnumbered or misplaced corner can make a
+  board look tilted, so the views that fit well have to give a calibration by themselves. The program
+  can only go by the errors: a fault that leaves them small, or leaves them alike and within a raised
+  error limit, can still pass for a tilt.
 
 ## Rules that must always hold
 1. I get no calibration from fewer than three usable views.
-2. I get no calibration from views that all face the same way.
+2. I get no calibration from views that all face the same way, even if one of them is bad.
 3. Each of my corners is counted in exactly one coverage cell, the one that it's in.
 4. A camera never passes with an empty required cell, however small its error, and I'm told of
    each such cell.
@@ -32,7 +36,12 @@ SPEC.md is a brief, and leaves these open. Each has the answer that the program 
   the board, its mapping misses them by over 10% of their spread, the board is tilted more than about
   84 degrees, or it has exactly the positions of an earlier usable view.
 - An unusable view is listed with its reason, after the usable ones, and doesn't stop a pass.
-- A usable view is never dropped for its error. It fails the camera until it's retaken.
+- A usable view is never dropped from the printed lens for its error. It fails the camera until it's
+  retaken.
+- A view is a misfit if its error is over 0.5 px, and is either over three times the median view's, or
+  over both the error limit and twice what its corners' noise explains. The worst misfits are left out
+  and the rest are fitted afresh, until none is left. Unless that last fit, of two views or more, is a
+  calibration too, there's no calibration, and the advice names the misfits.
 - The fit starts from Zhang's model, from his with a centered principal point, and from a guess, in
   case distortion misleads the first two. The report shows the start that ended best.
 - Views that don't determine the lens also give no calibration. That's when noise or a small board's

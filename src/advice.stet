@@ -42,6 +42,10 @@ fn more_tilts(inspection: Inspection) -> Text? {
     }
     :refused(:same_way, _) => "Add two views with the board facing new ways: {two_tilts}."
     :refused(:undetermined, _) => "Add two views with the board close to the camera: {two_tilts}."
+    :refused(:rests_on_misfits(names), _) => {
+      "Check the corners of {names.join(", ")}, which fit too badly to show which way the board faced. "
+        + "Add two views with the board facing new ways: {two_tilts}."
+    }
     :calibrated(found) => {
       // A bad view inflates the doubt, so retaking it may be all that's needed.
       if found.focal_doubt() <= max_focal_doubt or not inspection.retakes.is_empty() { return none }

@@ -3,6 +3,7 @@ import math
 import vectors { vec2 }
 import ./camera { Lens, Pose, Vec3 }
 import ./frame { Frame }
+import ./misfits
 import ./refine { Fit }
 import ./screening { Usable }
 import ./tilt
@@ -24,7 +25,12 @@ const max_focal_doubt = 0.04
 // One bad view can be the cause of a refusal, so a refusal keeps the views of any fit that was
 // made.
 pub type Outcome = calibrated(Calibration) | refused(Refusal, List<FittedView>)
-pub type Refusal = too_few_views | same_way | undetermined
+
+pub type Refusal =
+  | too_few_views
+  | same_way
+  | undetermined
+  | rests_on_misfits(List<Text>)  // There's no calibration without the views that have these names.
 
 // All errors in pixels are root mean square distances from a corner to its projection.
 pub data Calibration {
@@ -38,7 +44,8 @@ pub data Calibration {
 pub data FirstModel { method: Method, lens: Lens }
 pub type Method = zhang | zhang_centered | guess
 
-pub data FittedView { name: Text, normal: Vec3, error: F64, worst: Miss }
+// `noise` is the part of the error that the corners' random scatter explains.
+pub data FittedView { name: Text, normal: Vec3, error: F64, noise: F64, worst: Miss }
 pub data Miss { corner: Corner, distance: F64 }
 
 pub fn Outcome.fitted_views(self) -> List<FittedView> {
@@ -60,13 +67,71 @@ pub spec fn has_two_directions(views: [FittedView]) -> Bool {
   }
 }
 
-pub fn calibrate(usable: [Usable], frame: Frame) -> Outcome {
+spec fn is_among(some_views: [Usable], usable: [Usable]) -> Bool {
+  every view in some_views {
+    any other in usable { identical(view, other) }
+  }
+}
+
+spec fn is_sound(outcome: Outcome, max_error: F64) -> Bool {
+  outcome is :calibrated(found)
+    and has_two_directions(found.views)
+    and every view in found.views { misfits.fits_well(view, found.views, max_error) }
+}
+
+// Returns a calibration from all the views, provided that the ones that fit well give one too.
+pub fn calibrate(usable: [Usable], frame: Frame, max_error: F64) -> Outcome {
   claim (result is :refused(:too_few_views, _)) == (usable.size < 3)
   claim if result is :calibrated(calibration) {
     calibration.views.size == usable.size and has_two_directions(calibration.views)
   }
 
+  // The second direction never comes from a misfit, or from a fit that one has bent.
+  claim if result is :calibrated(_) {
+    any fit_and_judge(kept, _) returned outcome {
+      is_among(kept, usable) and is_sound(outcome, max_error)
+    }
+  }
+
   if usable.size < min_views { return :refused(:too_few_views, []) }
+
+  outcome = fit_and_judge(usable, frame)
+  :calibrated(found) = outcome else return outcome
+
+  // The misfits have bent the lens, so it takes a fresh fit to judge the rest. That may show up
+  // more.
+  var kept = copy usable, latest = outcome, left_out = List<Text>()
+  loop {
+    invariant is_among(kept, usable)
+    invariant any fit_and_judge(views, _) returned judged {
+      identical(views, kept) and identical(judged, latest)
+    }
+
+    fitted = latest.fitted_views()
+    worst = misfits.worst(fitted, max_error)
+    if worst.is_empty() {
+      if latest is :calibrated(_) { return outcome }
+      break
+    }
+
+    names = Set.of(worst.map(view => view.name))
+    left_out += names.keys()
+    kept.retain(each => not names.has(each.view.name))
+
+    // It takes two views to have two directions.
+    if kept.size < 2 { break }
+    latest = fit_and_judge(kept, frame)
+  }
+
+  :refused(:rests_on_misfits(left_out), found.views)
+}
+
+// Fits all of these views, and refuses them if they face the same way or don't determine the lens.
+fn fit_and_judge(usable: [Usable], frame: Frame) -> Outcome {
+  claim result is not :refused(:too_few_views, _)
+  claim if result is :calibrated(calibration) {
+    calibration.views.size == usable.size and has_two_directions(calibration.views)
+  }
 
   views = usable.map(each => each.view)
   (first, fit) = best_fit(usable, views, frame) else return :refused(:undetermined, [])
@@ -133,16 +198,22 @@ fn best_fit(usable: [Usable], views: [View], frame: Frame) -> (FirstModel, Fit)?
 }
 
 fn measure(view: View, lens: Lens, pose: Pose) -> FittedView {
-  misses = view.corners.map(corner => {
+  offsets = view.corners.map(corner => {
     projected =
       lens.project(pose.place(corner)) else panic("a fit's corners are in front of the camera")
-    Miss { corner, distance: (projected - corner.seen).length() }
+    projected - corner.seen
+  })
+
+  misses = List.filled_by(offsets.size, at => Miss {
+    corner: view.corners[at],
+    distance: offsets[at].length(),
   })
 
   FittedView {
     name: view.name,
     normal: pose.normal(),
     error: (math.sum_of(misses, miss => miss.distance * miss.distance) / F64(misses.size)).sqrt(),
+    noise: misfits.noise(view.corners, offsets),
     worst: misses.max_by(miss => miss.distance) else panic("a usable view has corners"),
   }
 }

@@ -1,7 +1,7 @@
 import random
 import ./studio { Optics, Shot, good_shots, hd }
 
-fn outcome(views: [View]) -> Outcome { calibrate(screening.screen(views).usable, hd) }
+fn outcome(views: [View]) -> Outcome { calibrate(screening.screen(views).usable, hd, 0.5) }
 
 fn between(edit rng: random.Rng, low: F64, high: F64) -> F64 { low + (high - low) * rng.float() }
 
@@ -125,4 +125,66 @@ test "a misplaced corner shows in its own view" {
   expect fitted[1].worst.corner == views[1].corners[20]
   expect fitted[1].worst.distance.is_near(8.0, 0.5)
   expect fitted.map(view => view.error > 0.5) == [false, true, false, false, false, false]
+}
+
+type Fault = skipped_row | doubled_rows | moved_corner | two_skipped_rows
+
+// Returns some views of parallel boards, with a fault in the first one or two.
+fn spoiled_parallel_views(fault: Fault, seed: Int) -> List<View> {
+  var rng = random.new(seed)
+  (yaw, pitch) = (between(edit rng, -25.0, 25.0), between(edit rng, -25.0, 25.0))
+  shots = List.filled_by(rng.between(3, 6), _ => random_shot(edit rng, yaw, pitch))
+  var views = Optics { noise: 0.15 }.session(shots, seed)
+  match fault {
+    :skipped_row => studio.skip_row(edit views[0])
+    :doubled_rows => for edit corner in views[0].corners { corner.row *= 2 }
+    :moved_corner => {
+      edit corners = views[0].corners
+      at = rng.below(corners.size)
+      corners[at].seen.x += between(edit rng, 2.0, 30.0)
+    }
+    :two_skipped_rows => for edit view in views[..2] { studio.skip_row(edit view) }
+  }
+
+  views
+}
+
+test "one bad view doesn't give parallel boards a second direction" {
+  expect outcome(spoiled_parallel_views(each(Fault.all), each(0..8))) is :refused(_, _)
+}
+
+// A fit of all the views is taken in by each of these sessions.
+test "a bad view that stands out is caught, whatever the error limit" {
+  (fault, seed) = each((Fault.skipped_row, 16), (:skipped_row, 24), (:two_skipped_rows, 69))
+  usable = screening.screen(spoiled_parallel_views(fault, seed)).usable
+  expect fit_and_judge(usable, hd) is :calibrated(_)
+  expect calibrate(usable, hd, each(0.5, 100.0)) is :refused(:rests_on_misfits(names), _)
+    and names[0] == "v1"
+}
+
+test "a bad view is caught when the fit has shared its error among the others" {
+  usable = screening.screen(spoiled_parallel_views(:doubled_rows, each(24, 25, 46, 54))).usable
+  expect fit_and_judge(usable, hd) is :calibrated(_)
+  expect calibrate(usable, hd, 0.5) is :refused(:rests_on_misfits(_), _)
+}
+
+test "a bad view doesn't take the lens from good ones that face different ways" {
+  var views = Optics { noise: 0.15 }.session(good_shots[..each(3, 6)])
+  views[1].corners[20].seen.x += 15.0
+  expect calibrated(views).views.size == views.size
+}
+
+test "noise alone makes no misfits, even over the error limit" {
+  expect calibrated(Optics { noise: 1.0 }.session(good_shots)).views.all(view => view.error > 1.0)
+}
+
+test "a lens that the model only roughly describes is calibrated, if the error limit allows" {
+  var views = Optics {}.session(good_shots)
+  for edit view in views {
+    for edit corner in view.corners { corner.seen.y += 1.5 * (corner.seen.x / 50.0).sin() }
+  }
+
+  usable = screening.screen(views).usable
+  expect calibrate(usable, hd, 0.5) is :refused(:rests_on_misfits(_), _)
+  expect calibrate(usable, hd, 1.5) is :calibrated(_)
 }

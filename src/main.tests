@@ -7,6 +7,9 @@ const header = "view,column,row,x,y\n"
 const six_views: [u8] = embed "../examples/six-views.csv"
 const six_views_report: [u8] = embed "../test/six-views.out"
 
+// These boards are parallel, and one corner of v0 is misplaced.
+const moved_corner: [u8] = embed "../test/moved-corner.csv"
+
 fn with_tool(scene: fn()) {
   scenarios.run(main, autostart: false, files: [("six.csv", six_views)], scene)
 }
@@ -74,6 +77,17 @@ test "two views get a map and their mappings' errors, but no lens" with scenario
     expect two.stdout.contains("2  [0]  ") and not two.stdout.contains("focal length")
     expect two.stdout.ends_with("\nNO CALIBRATION: fewer than three views are usable\n")
     expect run_command("--frame 1280x720", input: header).exit_code == 1
+  })
+}
+
+test "parallel boards with a misplaced corner get no lens, and its view is named" with scenarios {
+  with_tool(() => {
+    spoiled = run_command("--frame 1280x720 --max-error {each(0.5, 100.0)}", input: moved_corner)
+    expect spoiled.exit_code == 1 and not spoiled.stdout.contains("focal length")
+    expect spoiled.stdout.contains("Check the corners of v0, which fit too badly")
+    expect spoiled.stdout.ends_with(
+      "\nNO CALIBRATION: the views that fit well don't determine the lens\n"
+    )
   })
 }
 

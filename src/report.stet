@@ -24,6 +24,8 @@ fn verdict(inspection: Inspection) -> Str {
     :refused(:too_few_views, _) => "NO CALIBRATION: fewer than three views are usable"
     :refused(:same_way, _) => "NO CALIBRATION: the views all face the same way"
     :refused(:undetermined, _) => "NO CALIBRATION: the views don't determine the lens"
+    :refused(:rests_on_misfits(_), _) =>
+      "NO CALIBRATION: the views that fit well don't determine the lens"
   }
 }
 

@@ -72,3 +72,10 @@ pub const good_shots = [
 pub fn Optics.session(self, shots: [Shot], seed: Int = 0) -> List<View> {
   List.filled_by(shots.size, at => @photograph(shots[at], "v{at + 1}", seed * shots.size + at))
 }
+
+// Numbers the rows 0, 1, 2, 4, 5 and 6, as a careless hand or detector might.
+pub fn skip_row(edit view: View) {
+  for edit corner in view.corners {
+    if corner.row >= 3 { corner.row += 1 }
+  }
+}

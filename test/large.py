@@ -60,3 +60,12 @@ assert sum(int(count) for row in report[top:top + 26] for count in row.split()[1
 
 code, report = calibrate(session(views, steepest=0))
 assert (code, report[-1]) == (1, "NO CALIBRATION: the views all face the same way"), report[-20:]
+
+# Every tenth view skips a row number, and so looks tilted.
+skipping = []
+for line in session(views // 5, steepest=0):
+    view, column, row, position = line.split(",", 3)
+    skips = view.endswith("0") and int(row) >= 6
+    skipping.append(f"{view},{column},{int(row) + skips},{position}")
+code, report = calibrate(skipping)
+assert code == 1 and report[-1].startswith("NO CALIBRATION"), report[-20:]
