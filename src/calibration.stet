@@ -67,6 +67,21 @@ pub spec fn has_two_directions(views: [FittedView]) -> Bool {
   }
 }
 
+// Whether both focal lengths' standard errors are at most this share of them.
+pub spec fn is_focal_within(found: Calibration, share: F64) -> Bool {
+  found.standard_errors.fx / found.lens.fx <= share
+    and found.standard_errors.fy / found.lens.fy <= share
+}
+
+// What's true of any lens that's printed, whether or not the camera passes.
+pub spec fn is_believable(found: Calibration, usable: [Usable], frame: Frame) -> Bool {
+  found.views.map(view => view.name) == usable.map(each => each.view.name)
+    and has_two_directions(found.views)
+    and 0.0 <= found.lens.cx < F64(frame.width)
+    and 0.0 <= found.lens.cy < F64(frame.height)
+    and is_focal_within(found, 0.04)
+}
+
 spec fn is_among(some_views: [Usable], usable: [Usable]) -> Bool {
   every view in some_views {
     any other in usable { identical(view, other) }
@@ -82,9 +97,7 @@ spec fn is_sound(outcome: Outcome, max_error: F64) -> Bool {
 // Returns a calibration from all the views, provided that the ones that fit well give one too.
 pub fn calibrate(usable: [Usable], frame: Frame, max_error: F64) -> Outcome {
   claim (result is :refused(:too_few_views, _)) == (usable.size < 3)
-  claim if result is :calibrated(calibration) {
-    calibration.views.size == usable.size and has_two_directions(calibration.views)
-  }
+  claim if result is :calibrated(found) { is_believable(found, usable, frame) }
 
   // The second direction never comes from a misfit, or from a fit that one has bent.
   claim if result is :calibrated(_) {
@@ -129,9 +142,7 @@ pub fn calibrate(usable: [Usable], frame: Frame, max_error: F64) -> Outcome {
 // Fits all of these views, and refuses them if they face the same way or don't determine the lens.
 fn fit_and_judge(usable: [Usable], frame: Frame) -> Outcome {
   claim result is not :refused(:too_few_views, _)
-  claim if result is :calibrated(calibration) {
-    calibration.views.size == usable.size and has_two_directions(calibration.views)
-  }
+  claim if result is :calibrated(found) { is_believable(found, usable, frame) }
 
   views = usable.map(each => each.view)
   (first, fit) = best_fit(usable, views, frame) else return :refused(:undetermined, [])

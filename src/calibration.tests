@@ -188,3 +188,52 @@ test "a lens that the model only roughly describes is calibrated, if the error l
   expect calibrate(usable, hd, 0.5) is :refused(:rests_on_misfits(_), _)
   expect calibrate(usable, hd, 1.5) is :calibrated(_)
 }
+
+test "the focal length is as doubtful as the worse of its two axes" {
+  found = calibrated(Optics {}.session(good_shots[..3]))
+  lens = Lens { ..found.lens, fx: 1000.0, fy: 2000.0 }
+  (fx, fy, doubt) = each((20.0, 10.0, 0.02), (5.0, 60.0, 0.03))
+  expect Calibration { ..found, lens, standard_errors: Lens { ..lens, fx, fy } }.focal_doubt()
+    == doubt
+}
+
+test "a principal point has to be in the frame" {
+  (cx, cy, is_inside) = each(
+    (-2.0, 352.0, false),
+    (2.0, 352.0, true),
+    (1282.0, 352.0, false),
+    (1278.0, 352.0, true),
+    (650.0, -2.0, false),
+    (650.0, 2.0, true),
+    (650.0, 722.0, false),
+    (650.0, 718.0, true),
+  )
+
+  views = Optics { ..studio.pinhole, cx, cy }.session(good_shots)
+  if is_inside {
+    lens = calibrated(views).lens
+    expect lens.cx.is_near(cx, 1e-4) and lens.cy.is_near(cy, 1e-4)
+  } else {
+    expect outcome(views) is :refused(:undetermined, _)
+  }
+}
+
+test "a focal length that's uncertain by over 4% hasn't been measured" {
+  shots = good_shots.map(shot => Shot {
+    ..shot,
+    yaw: shot.yaw / 4.0,
+    pitch: shot.pitch / 4.0,
+    square: 40.0,
+  })
+
+  // The doubt grows in step with the noise.
+  expect 0.039 < calibrated(Optics { noise: 0.34 }.session(shots)).focal_doubt() < 0.04
+  expect outcome(Optics { noise: 0.35 }.session(shots)) is :refused(:undetermined, _)
+}
+
+test "boards face different ways from 10 degrees apart" {
+  (yaw, is_same_way) = each((39.9, true), (40.1, false))
+  var shots = good_shots.map(shot => Shot { ..shot, yaw: 30.0, pitch: 0.0 })
+  shots[each(0, 5)].yaw = yaw
+  expect (outcome(Optics {}.session(shots)) is :refused(:same_way, _)) == is_same_way
+}

@@ -1,5 +1,5 @@
 // Decides whether a camera passes, and what stands in its way.
-import ./calibration { FittedView, Outcome, has_two_directions }
+import ./calibration { FittedView, Outcome, is_believable, is_focal_within }
 import ./camera { Lens }
 import ./coverage { Coverage, corners_in_cell }
 import ./frame { Frame }
@@ -59,7 +59,8 @@ pub fn inspect(views: [View], standard: Standard) -> Inspection {
 
   // The harms: a calibration from too little, and a pass with a blind spot or a bad view.
   claim if result.outcome is :calibrated(found) {
-    result.screened.usable.size >= 3 and has_two_directions(found.views)
+    result.screened.usable.size >= 3
+      and is_believable(found, result.screened.usable, standard.frame)
   }
 
   claim if result.passes() {
@@ -72,6 +73,21 @@ pub fn inspect(views: [View], standard: Standard) -> Inspection {
     result.outcome is :calibrated(found)
       and found.views.size == result.screened.usable.size
       and every view in found.views { view.error <= standard.max_error }
+  }
+
+  // This is all that a camera has to do to pass.
+  claim result.passes()
+    == (result.outcome is :calibrated(found)
+      and is_focal_within(found, 0.01)
+      and result.empty_cells.is_empty()
+      and result.folded_cells.is_empty()
+      and every view in found.views { view.error <= standard.max_error })
+
+  claim if result.outcome is :calibrated(found) {
+    every cell: Cell {
+      result.folded_cells.has(cell)
+        == (is_required(cell, standard) and folds_in(found.lens, cell, standard))
+    }
   }
 
   screened = screening.screen(views)

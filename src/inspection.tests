@@ -93,3 +93,14 @@ test "a model that folds back inside a required cell doesn't pass" {
   expect not inspection.passes()
   expect inspect(views, Standard { ..usual, optional: inspection.folded_cells }).passes()
 }
+
+test "either focal length may be uncertain by 1%, and no more" {
+  good = inspect(Optics {}.session(good_shots), usual)
+  :calibrated(found) = good.outcome else panic("good views are calibrated")
+  (across, down, passes) =
+    each((0.0099, 0.0099, true), (0.0101, 0.001, false), (0.001, 0.0101, false))
+  var doubtful = copy found
+  doubtful.standard_errors.fx = across * found.lens.fx
+  doubtful.standard_errors.fy = down * found.lens.fy
+  expect Inspection { ..good, outcome: :calibrated(doubtful) }.passes() == passes
+}
