@@ -27,6 +27,12 @@ pub data Screened { usable: List<Usable>, unusable: List<Unusable> }
 pub fn Screened.usable_views(self) -> List<View> { @usable.map(each => each.view) }
 pub fn Screened.unusable_views(self) -> List<View> { @unusable.map(each => each.view) }
 
+spec fn is_fit_to_use(each: Usable) -> Bool {
+  each.view.corners.size >= 6
+    and each.homography.error <= 0.1 * each.homography.spread
+    and each.homography.squareness() >= 0.2
+}
+
 pub fn screen(views: [View]) -> Screened {
   // Each view goes, unchanged, into exactly one of the two lists.
   claim is_permutation(
@@ -34,8 +40,19 @@ pub fn screen(views: [View]) -> Screened {
     views,
   )
 
+  claim every each in result.usable { is_fit_to_use(each) }
+
+  // A copy can't make up the three views.
+  claim every later, each in result.usable {
+    every earlier in 0..later {
+      not identical(result.usable[earlier].view.corners, each.view.corners)
+    }
+  }
+
   var usable = List<Usable>(), unusable = List<Unusable>(), fingerprints = Set<Fingerprint>()
   for view in views {
+    invariant every each in usable { fingerprints.has(fingerprint_of(each.view.corners)) }
+
     match examine(view, edit fingerprints) {
       :sound(homography) => usable.push(Usable { view, homography })
       :flawed(flaw) => unusable.push(Unusable { view, flaw })
@@ -50,6 +67,10 @@ type Finding = sound(Homography) | flawed(Flaw)
 // A view's positions, whatever their order and their labels.
 type Fingerprint = List<(u64, u64)>
 
+fn fingerprint_of(corners: [Corner]) -> Fingerprint {
+  corners.map(corner => (corner.seen.x.bits(), corner.seen.y.bits())).sorted()
+}
+
 // `fingerprints` has those of the usable views so far.
 fn examine(view: View, edit fingerprints: Set<Fingerprint>) -> Finding {
   if view.corners.size < min_corners { return :flawed(:too_few_corners) }
@@ -59,7 +80,7 @@ fn examine(view: View, edit fingerprints: Set<Fingerprint>) -> Finding {
   if not (mapping.error <= max_relative_error * mapping.spread) { return :flawed(:not_a_board) }
   if not (mapping.squareness() >= min_squareness) { return :flawed(:edge_on) }
 
-  fingerprint = view.corners.map(corner => (corner.seen.x.bits(), corner.seen.y.bits())).sorted()
+  fingerprint = fingerprint_of(view.corners)
   if fingerprints.has(fingerprint) { return :flawed(:repeat) }
   fingerprints.add(fingerprint)
   :sound(mapping)

@@ -49,3 +49,28 @@ test "a copy of a view is left out, even in another order" {
   expect screened.usable_views() == [first]
   expect screened.unusable.map(each => each.flaw) == [Flaw.repeat]
 }
+
+test "a board is edge-on from just over 84 degrees" {
+  expect flaw_of(studio.pinhole.photograph(Shot { yaw: 84.0, aim: (650.0, 352.0) }).corners) is none
+  expect flaw_of(studio.pinhole.photograph(Shot { yaw: 84.5, aim: (650.0, 352.0) }).corners)
+    == :edge_on
+}
+
+// Moves the corners left and right by turns, which no mapping can follow, by this share of their
+// spread.
+fn zigzag(share: F64, square: F64) -> List<Corner> {
+  // Numbers from 1 to n have a variance of (n² - 1) / 12, and the board is 9 by 6.
+  spread = square * ((80.0 + 35.0) / 12.0).sqrt()
+  var corners = studio.pinhole.photograph(Shot { square }).corners
+  for edit corner in corners {
+    corner.seen.x += share * if (corner.column + corner.row) % 2 == 0 { spread } else { -spread }
+  }
+
+  corners
+}
+
+test "a mapping may miss its corners by a tenth of their spread, whatever the board's size" {
+  square = each(10.0, 90.0)
+  expect flaw_of(zigzag(0.098, square)) is none
+  expect flaw_of(zigzag(0.103, square)) == :not_a_board
+}
