@@ -13,8 +13,9 @@ SPEC.md is a brief, and leaves these open. Each has the answer that the program 
   or spinning it in its own plane doesn't make a new direction.
 - **Can a bad view supply the second direction?** No. A misnumbered or misplaced corner can make a
   board look tilted, so the views that fit well have to give a calibration by themselves. The program
-  can only go by the errors: a fault that leaves them small, or leaves them alike and within a raised
-  error limit, can still pass for a tilt.
+  can only go by the errors and the pixels' shape: a fault that leaves the pixels square, and the errors
+  small, or alike and within a raised error limit, can still pass for a tilt. So can a fault that
+  several views share.
 
 ## Rules that must always hold
 1. I get no calibration from fewer than three usable views.
@@ -42,6 +43,8 @@ SPEC.md is a brief, and leaves these open. Each has the answer that the program 
   over both the error limit and twice what its corners' noise explains. The worst misfits are left out
   and the rest are fitted afresh, until none is left. Unless that last fit, of two views or more, is a
   calibration too, there's no calibration, and the advice names the misfits.
+- If one focal length is over 1.1 times the other, and all but one of the views that fit well face the
+  same way, there's no calibration. That view's rows or columns may be numbered in twos.
 - The fit starts from Zhang's model, from his with a centered principal point, and from a guess, in
   case distortion misleads the first two. The report shows the start that ended best.
 - Views that don't determine the lens also give no calibration. That's when noise or a small board's

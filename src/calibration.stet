@@ -22,6 +22,9 @@ const min_noise = 0.1
 // A focal length whose standard error is over this share of it hasn't been measured at all.
 const max_focal_doubt = 0.04
 
+// Pixels are about square if neither focal length is over this many times the other.
+const max_aspect = 1.1
+
 // One bad view can be the cause of a refusal, so a refusal keeps the views of any fit that was
 // made.
 pub type Outcome = calibrated(Calibration) | refused(Refusal, List<FittedView>)
@@ -123,8 +126,9 @@ pub fn calibrate(usable: [Usable], frame: Frame, max_error: F64) -> Outcome {
     fitted = latest.fitted_views()
     worst = misfits.worst(fitted, max_error)
     if worst.is_empty() {
-      if latest is :calibrated(_) { return outcome }
-      break
+      :calibrated(sound) = latest else break
+      if may_rest_on_stretched_view(sound) { return :refused(:undetermined, found.views) }
+      return outcome
     }
 
     names = Set.of(worst.map(view => view.name))
@@ -172,7 +176,27 @@ fn fit_and_judge(usable: [Usable], frame: Frame) -> Outcome {
 fn all_face_same_way(views: [FittedView]) -> Bool {
   claim result == not has_two_directions(views)
 
-  not views.any(a => views.any(b => a.normal.dot(b.normal).abs() <= same_way_cosine))
+  not views.any(a => views.any(b => face_apart(a, b)))
+}
+
+fn face_apart(a: FittedView, b: FittedView) -> Bool {
+  a.normal.dot(b.normal).abs() <= same_way_cosine
+}
+
+// Two directions only just determine a lens. So if one view alone gives the second, the fit can
+// take its stretched numbering for a tilt, with no more error. The sign is pixels that aren't
+// square.
+fn may_rest_on_stretched_view(found: Calibration) -> Bool {
+  Calibration { lens, views, .. } = found
+  if max(lens.fx, lens.fy) <= max_aspect * min(lens.fx, lens.fy) { return false }
+
+  // Such a view is one of every two that differ, so it's enough to try the first two.
+  for first, view in views {
+    second = views.find_where(other => face_apart(view, other)) else continue
+    return [first, second].any(at => all_face_same_way(views[..at] + views[at + 1..]))
+  }
+
+  panic("a calibration has two directions")
 }
 
 // Zhang's method knows nothing of distortion, so for a wide lens it may give a poor start or none.

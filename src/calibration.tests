@@ -1,6 +1,9 @@
 import random
 import ./studio { Optics, Shot, good_shots, hd }
 
+// These three boards are parallel, and v0 has its rows numbered 0, 2, 4 and so on.
+const doubled_rows: [u8] = embed "../test/doubled-rows.csv"
+
 fn outcome(views: [View]) -> Outcome { calibrate(screening.screen(views).usable, hd, 0.5) }
 
 fn between(edit rng: random.Rng, low: F64, high: F64) -> F64 { low + (high - low) * rng.float() }
@@ -236,4 +239,26 @@ test "boards face different ways from 10 degrees apart" {
   var shots = good_shots.map(shot => Shot { ..shot, yaw: 30.0, pitch: 0.0 })
   shots[each(0, 5)].yaw = yaw
   expect (outcome(Optics {}.session(shots)) is :refused(:same_way, _)) == is_same_way
+}
+
+test "a stretched view that fits well doesn't give parallel boards a second direction" {
+  var usable = screening.screen(views.parse(doubled_rows.utf8_lossy(), hd)).usable
+  usable.swap(0, each(0..3))
+  expect fit_and_judge(usable, hd) is :calibrated(found)
+    and found.views.all(view => view.error < 0.5)
+  expect calibrate(usable, hd, 0.5) is :refused(:undetermined, _)
+}
+
+test "pixels that aren't square are believed only if no one view gives the second direction" {
+  (fx, fy, is_square) = each(
+    (1000.0, 1090.0, true),
+    (1090.0, 1000.0, true),
+    (1000.0, 1110.0, false),
+    (1110.0, 1000.0, false),
+  )
+  optics = Optics { fx, fy }
+  shots = good_shots.map(shot => Shot { ..shot, yaw: 20.0, pitch: 20.0 })
+    + [Shot { yaw: -25.0, pitch: 10.0 }]
+  expect (outcome(optics.session(shots)) is :calibrated(_)) == is_square
+  expect calibrated(optics.session(shots + [Shot { pitch: -30.0 }])).lens.fy.is_near(fy, 1e-4)
 }
