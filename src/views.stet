@@ -30,9 +30,51 @@ Record is csv.Csv
 // lens parameters.
 pub fn Corner.on_board(self) -> Point { vec2(F64(@column), F64(@row)) }
 
+// The number of lines below the header, by the csv library's own definition of the format. Blank
+// lines don't count, and nor does a line break inside quotes.
+pub spec fn lines_of_corners(text: [u8]) -> Int {
+  csv.table_of(csv.without_bom(text, true), ',').size - 1
+}
+
+spec fn has_corner(corners: [Corner], record: Record) -> Bool {
+  any corner in corners {
+    corner.column == record.column
+      and corner.row == record.row
+      and corner.seen.x == record.x
+      and corner.seen.y == record.y
+  }
+}
+
 // Returns the views in the order in which they first appear. Their lines may be mixed together.
 pub fn parse(text: Str, frame: Frame) -> List<View> {
+  // There are as many corners as lines, and each line's corner is in the view that it names.
+  claim if succeeds {
+    result.sum(view => view.corners.size) == lines_of_corners(text)
+  }
+
+  claim if succeeds {
+    every csv.Reader.decode<Record>(_, _) returned record {
+      any view in result {
+        view.name == record.view and has_corner(view.corners, record)
+      }
+    }
+  }
+
+  claim if succeeds {
+    every view in result {
+      every corner in view.corners { frame.contains(corner.seen) }
+    }
+  }
+
+  // No view is split in two, so that it counts twice.
+  claim if succeeds {
+    every later, view in result {
+      every earlier in 0..later { result[earlier].name != view.name }
+    }
+  }
+
   var reader = csv.named_reader(text, ',')
+  proof csv.table_splits_at_first_record(reader.names, csv.without_bom(text, true), ',')
   reader.rename_columns(name => name.trim().lower_ascii())
   if not csv.column_names<Record>().all(name => reader.names.has(name)) {
     fail BadLine { line: 1, problem: :bad_header }
@@ -40,6 +82,18 @@ pub fn parse(text: Str, frame: Frame) -> List<View> {
 
   var corners_by_view = Map<Text, List<Corner>>(), known = Set<(Text, u16, u16)>()
   while reader.next() {
+    invariant reader.separator_byte() == ',' and not reader.is_exact()
+    invariant corners_by_view.values().sum(corners => corners.size)
+        + csv.table_of(reader.remaining(), ',').size
+      == lines_of_corners(text)
+    invariant every csv.Reader.decode<Record>(_, _) returned record {
+      corners_by_view.get(record.view) is some(corners) and has_corner(corners, record)
+    }
+
+    invariant every _, corners in corners_by_view {
+      every corner in corners { frame.contains(corner.seen) }
+    }
+
     line = reader.line
     Record { view, column, row, x, y } =
       reader.decode<Record>(csv.RecordOptions { trim_cells: true })

@@ -45,3 +45,34 @@ test "the header is needed" {
 
   expect parse_rows("") == []
 }
+
+// With so few choices, lines often share a view, a place on the board or a position.
+type Name = a | b | c
+type Place = u16 where it < 3 or it == 65535
+type Eighths = Int where 0 <= it < 8 * 480
+data Line { view: Name, column: Place, row: Place, x: Eighths, y: Eighths }
+
+test "any table reads back, unless it repeats a corner" (lines: List<Line>) {
+  var text = "y,row,view,x,column\n", accepted = List<Line>()
+  for line in lines {
+    longer =
+      text + "{F64(line.y) / 8.0},{line.row},{line.view.name},{F64(line.x) / 8.0},{line.column}\n"
+    if accepted.any(
+      other => (other.view, other.column, other.row) == (line.view, line.column, line.row)
+    ) {
+      expect parse(longer, vga) fails BadLine { problem: :repeated_corner, .. }
+    } else {
+      text = longer
+      accepted.push(line)
+    }
+  }
+
+  expect parse(text, vga) == accepted.group_by(line => line.view).map((view, own) => View {
+    name: view.name,
+    corners: own.map(line => Corner {
+      column: line.column,
+      row: line.row,
+      seen: vec2(F64(line.x), F64(line.y)) / 8.0,
+    }),
+  })
+}
