@@ -4,17 +4,29 @@ import unicode
 import ./advice
 import ./calibration { Calibration, FirstModel, FittedView }
 import ./camera { Lens }
-import ./grid { Cell, column_name }
+import ./grid { Cell, Grid, column_name }
 import ./inspection { Inspection, Standard }
 
 pub fn render(inspection: Inspection, standard: Standard) -> Text {
-  var sections = List<Text>()
-  if inspection.outcome is :calibrated(found) { sections.push(lens_section(found)) }
-  sections.push(views_section(inspection, standard))
-  sections.push(coverage_section(inspection, standard))
-  if not inspection.passes() { sections.push(advice_section(inspection, standard)) }
-  sections.push("{verdict(inspection)}\n")
-  sections.join("\n")
+  claim result.ends_with("\nPASS\n") == inspection.passes()
+  claim before lens_section(shown) {
+    inspection.outcome is :calibrated(found) and identical(shown, found)
+  }
+
+  claim any coverage_section(shown, held_to) returned section {
+    identical(shown, inspection) and identical(held_to, standard) and result.contains(section)
+  }
+
+  var text = ""
+  if inspection.outcome is :calibrated(found) { text += "{lens_section(found)}\n" }
+  text += "{views_section(inspection, standard)}\n"
+  spec map_start = text.size
+  map = coverage_section(inspection, standard)
+  text += "{map}\n"
+  if not inspection.passes() { text += "{advice_section(inspection, standard)}\n" }
+  text += "{verdict(inspection)}\n"
+  prove appears_at(text, map, map_start)
+  text
 }
 
 fn verdict(inspection: Inspection) -> Str {
@@ -106,17 +118,39 @@ fn fitted_cells(view: FittedView, standard: Standard) -> List<Text> {
   if standard.allows(view) { cells } else { cells + ["over the limit"] }
 }
 
+const map_title = "Corners in each part of the frame\n"
+
+// A cell shows both of its counts, whatever marks the first has.
+spec fn shows_counts(text: [u8], used: Int, unused: Int) -> Bool {
+  count = signed_decimal(used)
+  rest = if unused == 0 { [] } else { ['+'] + signed_decimal(unused) }
+  text == count + rest
+    or text == ['['] + count + [']'] + rest
+    or text == ['('] + count + [')'] + rest
+}
+
+// The first row and the first column have the cells' letters and numbers.
+spec fn is_map_of(rows: [List<Text>], inspection: Inspection, grid: Grid) -> Bool {
+  rows.size == grid.rows + 1
+    and (every row in rows { row.size == grid.columns + 1 })
+    and every cell: Cell {
+      if grid.has(cell) {
+        shows_counts(
+          rows[cell.row + 1][cell.column + 1],
+          inspection.used.in_cell(cell),
+          inspection.unused.in_cell(cell),
+        )
+      }
+    }
+}
+
 fn coverage_section(inspection: Inspection, standard: Standard) -> Text {
-  columns = standard.grid.columns
-  var rows: List<List<Text>> = [[""] + List.filled_by(columns, column => "{column_name(column)}")]
-  for row in 0..standard.grid.rows {
-    counts =
-      List.filled_by(columns, column => cell_text(Cell { column, row }, inspection, standard))
-    rows.push(["  {row + 1}"] + counts)
+  claim any unicode.format_table(rows, _) returned laid_out {
+    is_map_of(rows, inspection, standard.grid) and result.starts_with(map_title + laid_out)
   }
 
-  var text = "Corners in each part of the frame\n"
-  text += unicode.format_table(rows, List.filled(columns + 1, unicode.Align.right))
+  alignments = List.filled(standard.grid.columns + 1, unicode.Align.right)
+  var text = map_title + unicode.format_table(map_rows(inspection, standard), alignments)
   if not inspection.empty_cells.is_empty() { text += "  [0] is a required cell that's empty.\n" }
   if not standard.optional.is_empty() { text += "  (n) is an optional cell.\n" }
   if not inspection.screened.unusable.is_empty() {
@@ -126,7 +160,23 @@ fn coverage_section(inspection: Inspection, standard: Standard) -> Text {
   text
 }
 
+fn map_rows(inspection: Inspection, standard: Standard) -> List<List<Text>> {
+  claim is_map_of(result, inspection, standard.grid)
+
+  columns = standard.grid.columns
+  var rows: List<List<Text>> = [[""] + List.filled_by(columns, column => "{column_name(column)}")]
+  for row in 0..standard.grid.rows {
+    counts =
+      List.filled_by(columns, column => cell_text(Cell { column, row }, inspection, standard))
+    rows.push(["  {row + 1}"] + counts)
+  }
+
+  rows
+}
+
 fn cell_text(cell: Cell, inspection: Inspection, standard: Standard) -> Text {
+  claim shows_counts(result, inspection.used.in_cell(cell), inspection.unused.in_cell(cell))
+
   (used, unused) = (inspection.used.in_cell(cell), inspection.unused.in_cell(cell))
   count = if inspection.empty_cells.has(cell) {
     "[{used}]"

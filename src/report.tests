@@ -1,0 +1,76 @@
+import vectors { vec2 }
+import ./studio { Optics, Shot, good_shots, hd }
+import ./views { Corner, View }
+
+const usual = Standard {
+  frame: hd,
+  grid: Grid { columns: 4, rows: 3 },
+  optional: [],
+  max_error: 0.5,
+}
+
+fn report_on(views: [View], standard: Standard = usual) -> Text {
+  render(inspection.inspect(views, standard), standard)
+}
+
+type Across = Int where 0 <= it < 1280
+type Down = Int where 0 <= it < 720
+
+test "the printed map has each corner in its own cell, usable or not" (
+  grid: Grid,
+  optional: List<Cell>,
+  strays: List<(Across, Down)>,
+) {
+  usable = Optics {}.session(good_shots[1..3])
+
+  // The copy puts unusable corners in cells that have usable ones too.
+  unusable = [View { ..usable[0], name: "copy" }] + strays.map(((x, y)) => View {
+    name: "stray",
+    corners: [Corner { column: 0, row: 0, seen: vec2(F64(x), F64(y)) }],
+  })
+
+  lines =
+    report_on(usable + unusable, Standard { ..usual, grid, optional }).lines().map(line => "{line}")
+  top = lines.find("Corners in each part of the frame") else panic("there's no map")
+  for row in 0..grid.rows {
+    var expected: List<Text> = ["{row + 1}"]
+    for column in 0..grid.columns {
+      cell = Cell { column, row }
+      (used, unused) = (count_by_hand(usable, cell, grid), count_by_hand(unusable, cell, grid))
+      marked: Text = if optional.has(cell) {
+        "({used})"
+      } else if used == 0 {
+        "[0]"
+      } else {
+        "{used}"
+      }
+
+      expected.push(if unused > 0 { "{marked}+{unused}" } else { marked })
+    }
+
+    expect lines[top + 2 + row].words().map(word => "{word}") == expected
+  }
+}
+
+fn count_by_hand(views: [View], cell: Cell, grid: Grid) -> Int {
+  views.sum(view => view.corners.count(corner => {
+    (corner.seen.x.floor() * F64(grid.columns) / 1280.0).floor() == F64(cell.column)
+      and (corner.seen.y.floor() * F64(grid.rows) / 720.0).floor() == F64(cell.row)
+  }))
+}
+
+test "a report has one verdict, and a lens only if there's a calibration" {
+  level = good_shots.map(shot => Shot { ..shot, yaw: 0.0, pitch: 0.0 })
+  (shots, expected) = each(
+    (copy good_shots[..], "PASS"),
+    (copy good_shots[..3], "FAIL"),
+    (copy good_shots[..2], "NO CALIBRATION: fewer than three views are usable"),
+    (level, "NO CALIBRATION: the views all face the same way"),
+    (level + [Shot { yaw: 30.0 }], "NO CALIBRATION: the views don't determine the lens"),
+  )
+
+  text = report_on(studio.pinhole.session(shots))
+  expect text.ends_with("\n\n{expected}\n")
+  expect text.count("PASS") + text.count("FAIL") + text.count("NO CALIBRATION") == 1
+  expect text.contains("focal length x") == (expected is "PASS" | "FAIL")
+}
