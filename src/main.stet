@@ -35,6 +35,15 @@ Options is cli.Cli {
 type Failure = bad_input(Text) | lost_output(Text)
 
 fn read_views(options: Options) -> List<views.View> {
+  claim before io.reader_or_stdin(path) { path == options.file?.path() }
+  claim if succeeds {
+    any io.Reader.read_all returned input {
+      any views.parse(table, frame) returned parsed {
+        table.bytes == input and frame == options.frame and identical(parsed, result)
+      }
+    }
+  }
+
   bytes = io.reader_or_stdin(options.file?.path()).read_all() catch e {
     fail Failure.bad_input("{e}")
   }
@@ -43,10 +52,30 @@ fn read_views(options: Options) -> List<views.View> {
   views.parse(text, options.frame) catch e { fail Failure.bad_input("{e}") }
 }
 
+spec fn is_asked_for(standard: Standard, options: Options) -> Bool {
+  standard.frame == options.frame
+    and standard.grid == options.grid
+    and standard.optional == options.optional
+    and standard.max_error == options.max_error
+}
+
 fn run(options: Options) -> u8 {
-  // Only a camera that passes gets the exit code 0.
-  claim if succeeds and result == 0 {
-    any inspection.inspect returned found { found.passes() }
+  // The output and the exit code both come from an inspection of my table, with my options.
+  claim if succeeds {
+    any inspection.inspect(given, held_to) returned found {
+      is_asked_for(held_to, options)
+        and (any read_views(from) returned parsed {
+          identical(from, options) and identical(parsed, given)
+        })
+        and (any report.render(shown, shown_for) returned text {
+          identical(shown, found) and identical(shown_for, held_to) and io.printed() == text.bytes
+        })
+        and result == if found.passes() { 0 } else { 1 }
+    }
+  }
+
+  claim if succeeds {
+    io.printed() is some(output) and output.ends_with("\nPASS\n") == (result == 0)
   }
 
   standard = Standard {
@@ -69,6 +98,16 @@ fn report_error(exit_code: u8, message: Str) -> u8 {
 }
 
 fn main() -> u8 {
+  claim before run(given) {
+    any cli.read<Options>(_, _, _, _, _) returned asked { identical(given, asked) }
+  }
+
+  claim run.calls.size <= 1
+  claim every run returned exit_code { result == exit_code }
+  claim if run failed _ { result == 2 or result == 3 }
+  claim run called or cli.read failed _
+  claim never uses Stdout except [run, cli.read, cli.report]
+
   options = cli.read<Options>("calibrate") catch e { return cli.report(e) }
   run(options) catch failure {
     match failure {

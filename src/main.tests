@@ -1,6 +1,7 @@
 // These tests run the real main on a simulated machine.
 import random
 import server/scenarios { CommandResult, run_command, start_command }
+import ./studio { Optics, good_shots }
 
 const header = "view,column,row,x,y\n"
 
@@ -64,6 +65,25 @@ test "the error limit can be tightened" with scenarios {
     expect failed.stdout.contains("0.216  over the limit")
       and failed.stdout.count("  over the limit\n") == 1
     expect failed.stdout.contains("Retake bottom-left:") and failed.stdout.count("Retake") == 1
+  })
+}
+
+test "the error limit is half a pixel unless another is given" with scenarios {
+  (shift, error, exit_code) = each((3.7, "0.49", 0), (3.8, "0.50", 1))
+  var session = Optics {}.session(good_shots), input = "{header}"
+  session[1].corners[20].seen.x += shift
+  for view in session {
+    for corner in view.corners {
+      input += "{view.name},{corner.column},{corner.row},{corner.seen.x},{corner.seen.y}\n"
+    }
+  }
+
+  with_tool(() => {
+    by_default = run_command("--frame 1280x720", input: input)
+    expect by_default.stdout.contains("30       {error}")
+    expect by_default.exit_code == exit_code
+    expect by_default == run_command("--frame 1280x720 --max-error 0.5", input: input)
+    expect run_command("--frame 1280x720 --max-error 0.51", input: input).exit_code == 0
   })
 }
 
