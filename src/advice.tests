@@ -65,3 +65,26 @@ test "there's advice exactly when the camera doesn't pass" {
   inspected = inspection.inspect(optics.session(shots), usual)
   expect needed_views(inspected, usual).is_empty() == inspected.passes()
 }
+
+test "a retake names the corner that's out of place" {
+  var views = Optics {}.session(good_shots)
+  views[1].corners[2 * 9 + 5].seen.x += 8.0
+  [step] = advice_for(views) else panic("one view needs retaking")
+
+  // The fit takes up a little of the 8 px, and the rest is averaged over 54 corners.
+  expect step.starts_with("Retake v2: its error is 1.0")
+  expect step.contains("over the limit of 0.5. Its worst corner (column 5, row 2) is off by 7.")
+}
+
+test "a doubtful focal length is given with its limit" {
+  shots = good_shots.map(shot => Shot {
+    ..shot,
+    yaw: shot.yaw / 4.0,
+    pitch: shot.pitch / 4.0,
+    square: 40.0,
+  })
+
+  [step] =
+    advice_for(Optics { noise: 0.1 }.session(shots)) else panic("only the tilts are at fault")
+  expect step.ends_with("The focal length is uncertain by 1.21%, over the limit of 1.00%.")
+}

@@ -262,3 +262,16 @@ test "pixels that aren't square are believed only if no one view gives the secon
   expect (outcome(optics.session(shots)) is :calibrated(_)) == is_square
   expect calibrated(optics.session(shots + [Shot { pitch: -30.0 }])).lens.fy.is_near(fy, 1e-4)
 }
+
+test "standard errors suppose at least a tenth of a pixel of noise" {
+  session = Optics { noise: each(0.0, 0.08) }.session(good_shots)
+  (_, fit) =
+    best_fit(screening.screen(session).usable, session, hd) else panic("good views have a fit")
+  expect refine.standard_errors(fit, session, noise: 0.1) == calibrated(session).standard_errors
+}
+
+test "the fit has three starts, and Zhang's comes first" {
+  usable = screening.screen(Optics {}.session(good_shots)).usable
+  expect first_models(usable, hd).map(model => model.method)
+    == [Method.zhang, :zhang_centered, :guess]
+}

@@ -74,3 +74,15 @@ test "a report has one verdict, and a lens only if there's a calibration" {
   expect text.count("PASS") + text.count("FAIL") + text.count("NO CALIBRATION") == 1
   expect text.contains("focal length x") == (expected is "PASS" | "FAIL")
 }
+
+test "the first model is named for how it was found" {
+  :calibrated(found) = inspection.inspect(Optics {}.session(good_shots), usual).outcome
+    else panic("good views are calibrated")
+  (method, name) = each(
+    (calibration.Method.zhang, "Zhang"),
+    (:zhang_centered, "Zhang, centered"),
+    (:guess, "guessed"),
+  )
+  expect lens_section(Calibration { ..found, first: FirstModel { ..found.first, method } })
+    .contains("first model ({name})\n")
+}

@@ -25,5 +25,10 @@ expect_text out 'NO CALIBRATION'
 expect_exit 2 "$PROGRAM" --frame 640x480 missing
 expect_text err 'no such file or folder'
 
+if [ -c /dev/full ]; then
+  expect_exit 3 sh -c '"$PROGRAM" --frame 640x480 one.csv > /dev/full'
+  expect_text err 'the report is incomplete'
+fi
+
 expect_exit 0 "$PROGRAM" --help
 expect_text out usage
