@@ -65,20 +65,31 @@ puts a point (X, Y, Z) at (cx + fx·u·d, cy + fy·v·d), where u = X/Z, v = Y/Z
 d = 1 + k1·r² + k2·r⁴. [NOTES.md](NOTES.md) says exactly what makes a view usable and a camera pass.
 
 ## How sure it is
-**Proved,** for every set of views that gets a report:
-- Each corner is counted in exactly one coverage cell, the one that has its pixel.
-- A camera never passes with a required cell that has no usable view's corner, and exactly those
-  cells are found to be empty.
-- Fewer than three usable views give no calibration.
-- There's no calibration unless two of the boards, as they were fitted, are at least 10 degrees
-  from parallel.
-- A camera never passes with a usable view whose computed error is over the limit.
-- After a report, the exit code is 0 only if the camera passes.
+**Proved,** for every run that prints a whole report:
 
-**Only tested:** reading the table and the options, deciding which views are usable, the printing of
-the report and its advice, and all of the numerical work, including the boards' fitted directions and
-the errors. The tests photograph boards through known lenses, and expect those lenses back within
-their standard errors, and no calibration from parallel boards. No real camera has been tried.
+| What's proved | Where the proof stops, and tests take over |
+|-|-|
+| The report and the exit code come from one inspection, of the table and the options that were read. | Reading the options, and their defaults. |
+| A table that's accepted gives as many corners as it has lines, not counting the header and blank ones. Each line's corner is in the view that it names, and inside the frame. | Turning a line's text into a name and numbers, and that a good table is accepted. |
+| Each corner is counted in exactly one coverage cell, the one that has its pixel. The printed map is made from every cell's counts, including the `+n` of unusable views. | Lining up the map's columns, its letters and numbers, and which cells get brackets. |
+| A camera never passes with a required cell that has no usable view's corner, and exactly those cells are found to be empty. | That the advice names them. |
+| Fewer than three usable views give no calibration. A usable view has at least 6 corners, and isn't an exact copy of another. | Finding corners that are in line, or a copy that's renumbered or in another order, and that a good view is usable. |
+| A camera passes exactly when it has a calibration, both focal lengths' standard errors are within 1%, no usable view is over the error limit, and no required cell is empty or folded. | Working out the errors, the standard errors and where the distortion folds. |
+| The report's last line is `PASS`, and the exit code is 0, exactly when the camera passes. | That no other line says `PASS`, and the rest of the report's words and numbers. |
 
-**Checked at run time:** indexes, integer overflow, and that a corner is inside the frame when it's
-counted.
+**Checked on every run.** The numerical work isn't proved right. The program checks what comes out of
+it, and it's proved that there's no calibration unless all of these hold:
+- Each usable view's mapping misses by at most 10% of its corners' spread, and isn't edge-on.
+- Two of the boards, as they were fitted, are at least 10 degrees from parallel.
+- The principal point is in the frame, and both focal lengths' standard errors are within 4%.
+- Some of the usable views, fitted by themselves, pass those checks with no misfit among them. The
+  median error and the noise, by which a misfit is known, are only tested.
+
+**Only tested:** that the fitted lens, directions and errors are the true ones. The tests photograph
+boards through known lenses, and expect those lenses back within their standard errors, and no
+calibration from parallel boards, even with a misplaced corner or misnumbered rows. That safeguard is
+statistical, and [NOTES.md](NOTES.md) says which faults could still get past it. No real camera has
+been tried.
+
+**Checked at run time,** by a panic: indexes, integer overflow, and that a corner is inside the frame
+when it's counted.
