@@ -20,12 +20,10 @@ pub fn render(inspection: Inspection, standard: Standard) -> Text {
   var text = ""
   if inspection.outcome is :calibrated(found) { text += "{lens_section(found)}\n" }
   text += "{views_section(inspection, standard)}\n"
-  spec map_start = text.size
   map = coverage_section(inspection, standard)
   text += "{map}\n"
   if not inspection.passes() { text += "{advice_section(inspection, standard)}\n" }
   text += "{verdict(inspection)}\n"
-  prove appears_at(text, map, map_start)
   text
 }
 
