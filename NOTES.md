@@ -43,8 +43,9 @@ SPEC.md is a brief, and leaves these open. Each has the answer that the program 
   over both the error limit and twice what its corners' noise explains. The worst misfits are left out
   and the rest are fitted afresh, until none is left. Unless that last fit, of two views or more, is a
   calibration too, there's no calibration, and the advice names the misfits.
-- If one focal length is over 1.1 times the other, and all but one of the views that fit well face the
-  same way, there's no calibration. That view's rows or columns may be numbered in twos.
+- If one focal length is over 1.1 times the other, a view's rows or columns may be numbered in twos. So
+  the views that fit well are fitted again without every third one, in each of the three ways. Unless
+  each of those fits is a calibration, there's none.
 - The fit starts from Zhang's model, from his with a centered principal point, and from a guess, in
   case distortion misleads the first two. The report shows the start that ended best.
 - Views that don't determine the lens also give no calibration. That's when noise or a small board's

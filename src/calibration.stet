@@ -127,7 +127,10 @@ pub fn calibrate(usable: [Usable], frame: Frame, max_error: F64) -> Outcome {
     worst = misfits.worst(fitted, max_error)
     if worst.is_empty() {
       :calibrated(sound) = latest else break
-      if may_rest_on_stretched_view(sound) { return :refused(:undetermined, found.views) }
+      if may_rest_on_stretched_view(sound.lens, kept, frame) {
+        return :refused(:undetermined, found.views)
+      }
+
       return outcome
     }
 
@@ -176,27 +179,26 @@ fn fit_and_judge(usable: [Usable], frame: Frame) -> Outcome {
 fn all_face_same_way(views: [FittedView]) -> Bool {
   claim result == not has_two_directions(views)
 
-  not views.any(a => views.any(b => face_apart(a, b)))
-}
-
-fn face_apart(a: FittedView, b: FittedView) -> Bool {
-  a.normal.dot(b.normal).abs() <= same_way_cosine
+  not views.any(a => views.any(b => a.normal.dot(b.normal).abs() <= same_way_cosine))
 }
 
 // Two directions only just determine a lens. So if one view alone gives the second, the fit can
-// take its stretched numbering for a tilt, with no more error. The sign is pixels that aren't
+// take its stretched numbering for a tilt, with little error. The sign is pixels that aren't
 // square.
-fn may_rest_on_stretched_view(found: Calibration) -> Bool {
-  Calibration { lens, views, .. } = found
+fn may_rest_on_stretched_view(lens: Lens, usable: [Usable], frame: Frame) -> Bool {
   if max(lens.fx, lens.fy) <= max_aspect * min(lens.fx, lens.fy) { return false }
 
-  // Such a view is one of every two that differ, so it's enough to try the first two.
-  for first, view in views {
-    second = views.find_where(other => face_apart(view, other)) else continue
-    return [first, second].any(at => all_face_same_way(views[..at] + views[at + 1..]))
+  // Leaving out every third view tries the rest without each one, in just three fits.
+  for skipped in 0..3 {
+    var rest = List<Usable>()
+    for at, each in usable {
+      if at % 3 != skipped { rest.push(each) }
+    }
+
+    if rest.size < 2 or fit_and_judge(rest, frame) is :refused(_, _) { return true }
   }
 
-  panic("a calibration has two directions")
+  false
 }
 
 // Zhang's method knows nothing of distortion, so for a wide lens it may give a poor start or none.

@@ -1,8 +1,9 @@
 import random
 import ./studio { Optics, Shot, good_shots, hd }
 
-// These three boards are parallel, and v0 has its rows numbered 0, 2, 4 and so on.
-const doubled_rows: [u8] = embed "../test/doubled-rows.csv"
+// In each of these the boards are parallel, and v0 has its rows numbered 0, 2, 4 and so on.
+const three_with_doubled_rows: [u8] = embed "../test/doubled-rows-three.csv"
+const six_with_doubled_rows: [u8] = embed "../test/doubled-rows-six.csv"
 
 fn outcome(views: [View]) -> Outcome { calibrate(screening.screen(views).usable, hd, 0.5) }
 
@@ -242,8 +243,9 @@ test "boards face different ways from 10 degrees apart" {
 }
 
 test "a stretched view that fits well doesn't give parallel boards a second direction" {
-  var usable = screening.screen(views.parse(doubled_rows.utf8_lossy(), hd)).usable
-  usable.swap(0, each(0..3))
+  table = each(three_with_doubled_rows, six_with_doubled_rows)
+  var usable = screening.screen(views.parse(table.utf8_lossy(), hd)).usable
+  usable.swap(0, each(0..usable.size))
   expect fit_and_judge(usable, hd) is :calibrated(found)
     and found.views.all(view => view.error < 0.5)
   expect calibrate(usable, hd, 0.5) is :refused(:undetermined, _)
