@@ -5,6 +5,9 @@ import ./studio { Optics, Shot, good_shots, hd }
 const three_with_doubled_rows: [u8] = embed "../test/doubled-rows-three.csv"
 const six_with_doubled_rows: [u8] = embed "../test/doubled-rows-six.csv"
 
+// These are four good views, and two more that each have six corners of a distant board.
+const with_distant_scraps: [u8] = embed "../test/distant-scraps.csv"
+
 fn outcome(views: [View]) -> Outcome { calibrate(screening.screen(views).usable, hd, 0.5) }
 
 fn between(edit rng: random.Rng, low: F64, high: F64) -> F64 { low + (high - low) * rng.float() }
@@ -276,4 +279,20 @@ test "the fit has three starts, and Zhang's comes first" {
   usable = screening.screen(Optics {}.session(good_shots)).usable
   expect first_models(usable, hd).map(model => model.method)
     == [Method.zhang, :zhang_centered, :guess]
+}
+
+test "a scrap of a distant board doesn't spoil good views" {
+  found = calibrated(views.parse(with_distant_scraps.utf8_lossy(), hd))
+  expect found.lens.fx.is_near(2555.5, 25.0) and found.views.all(view => view.error < 0.5)
+}
+
+test "exact views out to the edge of a wide lens give the exact lens" {
+  views = Optics { fx: 560.0, fy: 560.0, k1: -0.27, k2: 0.06 }.session([
+    Shot { yaw: 30.0, pitch: 20.0, aim: (1000.0, 300.0) },
+    Shot { yaw: -10.0, pitch: 30.0, aim: (500.0, 500.0) },
+    Shot { yaw: 20.0, pitch: -10.0, aim: (0.0, 100.0) },
+    Shot { yaw: -30.0, pitch: -30.0, aim: (300.0, 500.0) },
+  ])
+
+  expect calibrated(views).lens.fx.is_near(560.0, 1e-5)
 }
