@@ -56,3 +56,4 @@ SPEC.md is a brief, and leaves these open. Each has the answer that the program 
 - A camera fails if its focal length's standard error is over 1%, or if the fitted distortion folds
   back inside a required cell, so that part of it couldn't be undistorted.
 - Standard errors suppose at least 0.1 px of noise in the corners.
+- In Zhang's model, a view that's under half as wide as the largest counts for less.

@@ -170,9 +170,14 @@ test "a bad view that stands out is caught, whatever the error limit" {
 }
 
 test "a bad view is caught when the fit has shared its error among the others" {
-  usable = screening.screen(spoiled_parallel_views(:doubled_rows, each(24, 25, 46, 54))).usable
+  usable = screening.screen(spoiled_parallel_views(:doubled_rows, each(24, 25, 46, 79))).usable
   expect fit_and_judge(usable, hd) is :calibrated(_)
   expect calibrate(usable, hd, 0.5) is :refused(:rests_on_misfits(_), _)
+}
+
+// A fit that stops short of the best takes this session for a calibration.
+test "the best fit isn't taken in by a bad view" {
+  expect outcome(spoiled_parallel_views(:doubled_rows, 54)) is :refused(:same_way, _)
 }
 
 test "a bad view doesn't take the lens from good ones that face different ways" {

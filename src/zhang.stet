@@ -39,11 +39,16 @@ pub fn estimate_centered(homographies: [Homography], frame: Frame) -> Lens? {
 // units of its diagonal.
 fn equations(homographies: [Homography], frame: Frame) -> List<Equation> {
   from_pixels = homography.normalizing(frame.center(), frame.diagonal())
+  largest = homographies.max_by(each => each.spread) else return []
   var all = List<Equation>()
   for each in homographies {
     mapping = from_pixels.times(each.matrix)
     size = (mapping.x.length_squared() + mapping.y.length_squared()).sqrt()
-    (across, down) = (mapping.x / size, mapping.y / size)
+
+    // A small view's perspective is mostly noise. So below half the width of the largest, a view
+    // counts in proportion to its area.
+    scale = min(2.0 * each.spread / largest.spread, 1.0) / size
+    (across, down) = (mapping.x * scale, mapping.y * scale)
     all.push(product_under_b(across, down))
     all.push(product_under_b(across + down, (across - down) / 2.0))
   }
