@@ -46,8 +46,9 @@ SPEC.md is a brief, and leaves these open. Each has the answer that the program 
 - If one focal length is over 1.1 times the other, a view's rows or columns may be numbered in twos. So
   the views that fit well are fitted again without every third one, in each of the three ways. Unless
   each of those fits is a calibration, there's none.
-- The fit starts from Zhang's model, from his with a centered principal point, and from a guess, in
-  case distortion misleads the first two. The report shows the start that ended best.
+- The fit starts from Zhang's model, from his with a centered principal point, and from guesses of a
+  plain lens and a wide one, in case distortion misleads the first two. The report shows the start that
+  ended best.
 - Views that don't determine the lens also give no calibration. That's when noise or a small board's
   mirrored tilt could explain their differences, the principal point is outside the frame, or the
   focal length's standard error is over 4%.

@@ -45,7 +45,7 @@ pub data Calibration {
 }
 
 pub data FirstModel { method: Method, lens: Lens }
-pub type Method = zhang | zhang_centered | guess
+pub type Method = zhang | zhang_centered | guess | wide_guess
 
 // `noise` is the part of the error that the corners' random scatter explains.
 pub data FittedView { name: Text, normal: Vec3, error: F64, noise: F64, worst: Miss }
@@ -213,17 +213,20 @@ fn first_models(usable: [Usable], frame: Frame) -> List<FirstModel> {
     models.push(FirstModel { method: :zhang_centered, lens })
   }
 
-  (focal, center) = (frame.diagonal() / 2.0, frame.center())
-  models + [
-    FirstModel { method: :guess, lens: Lens { fx: focal, fy: focal, cx: center.x, cy: center.y } },
-  ]
+  (usual, short, center) = (frame.diagonal() / 2.0, frame.diagonal() * 0.375, frame.center())
+  plain = Lens { fx: usual, fy: usual, cx: center.x, cy: center.y }
+  wide = Lens { ..plain, fx: short, fy: short, k1: -0.25, k2: 0.055 }
+  models
+    + [FirstModel { method: :guess, lens: plain }, FirstModel { method: :wide_guess, lens: wide }]
 }
 
 // Refines each first model. A later one wins only if it ends up clearly better.
 fn best_fit(usable: [Usable], views: [View], frame: Frame) -> (FirstModel, Fit)? {
   var best: (FirstModel, Fit)? = none
   for first in first_models(usable, frame) {
-    poses = usable.filter_map(each => first.lens.pose_for(each.homography))
+    poses = views.filter_map(
+      view => first.lens.pose_for(try first.lens.undistorted_mapping(view.corners))
+    )
     if poses.size < views.size { continue }
     start = Fit.of(first.lens, poses, views) else continue
     fit = tilt.settle(refine.improve(start, views), views)

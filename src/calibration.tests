@@ -170,14 +170,15 @@ test "a bad view that stands out is caught, whatever the error limit" {
 }
 
 test "a bad view is caught when the fit has shared its error among the others" {
-  usable = screening.screen(spoiled_parallel_views(:doubled_rows, each(24, 25, 46, 79))).usable
+  usable = screening.screen(spoiled_parallel_views(:doubled_rows, each(24, 25, 79, 100))).usable
   expect fit_and_judge(usable, hd) is :calibrated(_)
   expect calibrate(usable, hd, 0.5) is :refused(:rests_on_misfits(_), _)
 }
 
-// A fit that stops short of the best takes this session for a calibration.
+// A fit that stops short of the best takes each of these for a calibration.
 test "the best fit isn't taken in by a bad view" {
   expect outcome(spoiled_parallel_views(:doubled_rows, 54)) is :refused(:same_way, _)
+  expect outcome(spoiled_parallel_views(:doubled_rows, 46)) is :refused(:undetermined, _)
 }
 
 test "a bad view doesn't take the lens from good ones that face different ways" {
@@ -280,10 +281,10 @@ test "standard errors suppose at least a tenth of a pixel of noise" {
   expect refine.standard_errors(fit, session, noise: 0.1) == calibrated(session).standard_errors
 }
 
-test "the fit has three starts, and Zhang's comes first" {
+test "the fit has four starts, and Zhang's comes first" {
   usable = screening.screen(Optics {}.session(good_shots)).usable
   expect first_models(usable, hd).map(model => model.method)
-    == [Method.zhang, :zhang_centered, :guess]
+    == [Method.zhang, :zhang_centered, :guess, :wide_guess]
 }
 
 test "a scrap of a distant board doesn't spoil good views" {

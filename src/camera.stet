@@ -8,6 +8,9 @@ import ./views { Corner }
 
 pub type Vec3 = vectors.Vec3<F64>
 
+// This is one for each bit of an F64's precision.
+const bisections = 53
+
 // The focal lengths (fx, fy) and the principal point (cx, cy) are in pixels.
 pub data Lens { fx: F64, fy: F64, cx: F64, cy: F64, k1: F64 = 0.0, k2: F64 = 0.0 }
 
@@ -24,15 +27,50 @@ pub fn Lens.project(self, point: Vec3) -> Point? {
   vec2(@cx + @fx * bent.x, @cy + @fy * bent.y)
 }
 
-// Distortion is a polynomial, which may turn back toward the principal point. Beyond where it first
-// does, there's no telling which ray a pixel belongs to.
-pub fn Lens.can_undistort(self, point: Point) -> Bool {
+// Distortion is a polynomial, which may turn back toward the principal point. Returns the true
+// radius at which it first does.
+fn Lens.fold_radius(self) -> F64? {
   // The distorted radius stops growing at the first positive root of 1 + 3 k1 s + 5 k2 s², where s
   // is the square of the true radius. With no real root, the divisor is NaN.
   divisor = (9.0 * @k1 * @k1 - 20.0 * @k2).sqrt() - 3.0 * @k1
-  if not (divisor > 0.0) { return true }
-  s = 2.0 / divisor
-  @unproject(Vec3.of(point, 1.0)).xy().length() < s.sqrt() * @distortion(s)
+  if divisor > 0.0 { (2.0 / divisor).sqrt() } else { none }
+}
+
+fn Lens.distorted_radius(self, radius: F64) -> F64 { radius * @distortion(radius * radius) }
+
+fn Lens.seen_radius(self, point: Point) -> F64 { @unproject(Vec3.of(point, 1.0)).xy().length() }
+
+// Beyond the fold, there's no telling which ray a pixel belongs to.
+pub fn Lens.can_undistort(self, point: Point) -> Bool {
+  fold = @fold_radius() else return true
+  @seen_radius(point) < @distorted_radius(fold)
+}
+
+// Returns where a point would appear if the lens had no distortion, or none if it's beyond the
+// fold.
+pub fn Lens.undistort(self, point: Point) -> Point? {
+  if not @can_undistort(point) { return none }
+
+  // Short of any fold, distortion leaves at least 4/9 of a radius.
+  seen = @seen_radius(point)
+  var low = 0.0, high = min(seen * 9.0 / 4.0, @fold_radius() else F64.infinity())
+  for _ in 0..bisections {
+    middle = (low + high) / 2.0
+    if @distorted_radius(middle) < seen { low = middle } else { high = middle }
+  }
+
+  center = vec2(@cx, @cy)
+  center + (point - center) / @distortion(low * low)
+}
+
+// Returns the mapping that these corners would have if the lens had no distortion.
+pub fn Lens.undistorted_mapping(self, corners: [Corner]) -> Homography? {
+  var undistorted = List<Corner>()
+  for corner in corners {
+    undistorted.push(Corner { ..corner, seen: try @undistort(corner.seen) })
+  }
+
+  homography.estimate(undistorted)
 }
 
 // Where the board was in one view. It turns about `pivot`, a point on the board among its corners,

@@ -47,3 +47,12 @@ test "a pixel can be undistorted until the radius turns back" {
   expect lens.can_undistort(vec2(farthest - 1.0, plain.cy))
   expect lens.can_undistort(vec2(farthest + 1.0, plain.cy)) == not turns_back
 }
+
+test "an undistorted pixel projects back to where it was seen" (x: u8, y: u8) {
+  lens = Lens { ..plain, k1: each(-0.6, -0.1, 0.0, 0.2), k2: each(-0.2, 0.0, 0.17) }
+  seen = vec2(5.0 * F64(x), 3.0 * F64(y))
+  expect (lens.undistort(seen) is not none) == lens.can_undistort(seen)
+  ideal = lens.undistort(seen) else return
+  ray = vec3((ideal.x - 650.0) / 1000.0, (ideal.y - 352.0) / 1004.0, 1.0)
+  expect lens.project(ray) is some(point) and (point - seen).length() < 1e-8
+}

@@ -78,6 +78,7 @@ fn first_heading(first: FirstModel) -> Text {
     :zhang => "first model (Zhang)"
     :zhang_centered => "first model (Zhang, centered)"
     :guess => "first model (guessed)"
+    :wide_guess => "first model (guessed, wide)"
   }
 }
 

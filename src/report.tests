@@ -82,6 +82,7 @@ test "the first model is named for how it was found" {
     (calibration.Method.zhang, "Zhang"),
     (:zhang_centered, "Zhang, centered"),
     (:guess, "guessed"),
+    (:wide_guess, "guessed, wide"),
   )
   expect lens_section(Calibration { ..found, first: FirstModel { ..found.first, method } })
     .contains("first model ({name})\n")
