@@ -349,3 +349,9 @@ test "a fit is as good as the true lens, out to the edge of a wide one" {
   shots[rng.below(4)].aim = (between(edit rng, -100.0, 50.0), between(edit rng, 0.0, 150.0))
   expect_as_good_as_true_lens(optics.session(shots), noise: 0.2, edit rng)
 }
+
+test "a copy that lacks a corner doesn't make a third view" {
+  two = Optics { noise: 0.15 }.session(good_shots[..2])
+  expect outcome(two + [View { name: "again", corners: two[0].corners[1..] }])
+    is :refused(:too_few_views, _)
+}
