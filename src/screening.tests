@@ -74,3 +74,33 @@ test "a mapping may miss its corners by a tenth of their spread, whatever the bo
   expect flaw_of(zigzag(0.098, square)) is none
   expect flaw_of(zigzag(0.103, square)) == :not_a_board
 }
+
+test "one picture is one view, though its copy is cut, touched up or renumbered" (seed: u32) {
+  var rng = random.new(seed), corners = photographed()
+  rng.shuffle(edit corners)
+  corners.truncate(rng.between(12, 54))
+  touched = rng.below(corners.size / 2)
+  for edit corner in corners[..touched] { corner.seen.x += 0.1 }
+  shift = u16(rng.below(3))
+  for edit corner in corners { corner.row += shift }
+
+  var views: List<View> = [View { name: "a", corners: photographed() }, View { name: "b", corners }]
+  rng.shuffle(edit views)
+  screened = screen(views)
+  expect screened.usable_views() == [views[0]]
+  expect screened.unusable.map(each => each.flaw) == [Flaw.repeat]
+}
+
+test "a board that's turned about a line of its corners is a new view" {
+  turned = Optics {}.session([Shot { yaw: -30.0 }, Shot {}, Shot { yaw: 30.0 }])
+  expect turned[0].corners[4] == turned[2].corners[4]
+
+  // In the narrower boards, that line has half of the corners.
+  (first, last) = each((0, 8), (4, 5))
+  views = turned.map(view => View {
+    ..view,
+    corners: view.corners.filter(corner => first <= Int(corner.column) <= last),
+  })
+
+  expect screen(views).usable.size == 3
+}
