@@ -35,7 +35,8 @@ SPEC.md is a brief, and leaves these open. Each has the answer that the program 
 - A corner on the line between two cells is in the one to the right, or below.
 - A view is unusable if it has fewer than 6 corners, all or all but one of them are on one line of
   the board, its mapping misses them by over 10% of their spread, the board is tilted more than about
-  84 degrees, or it has exactly the positions of an earlier usable view.
+  84 degrees, or it's a copy of an earlier usable view. That's when over half of the smaller one's
+  positions are exactly those of the other.
 - An unusable view is listed with its reason, after the usable ones, and doesn't stop a pass.
 - A usable view is never dropped from the printed lens for its error. It fails the camera until it's
   retaken.

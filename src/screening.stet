@@ -50,11 +50,20 @@ pub fn screen(views: [View]) -> Screened {
   }
 
   var usable = List<Usable>(), unusable = List<Unusable>(), fingerprints = Set<Fingerprint>()
+  var seen_in = Map<Position, List<Int>>()
   for view in views {
     invariant every each in usable { fingerprints.has(fingerprint_of(each.view.corners)) }
 
     match examine(view, edit fingerprints) {
-      :sound(homography) => usable.push(Usable { view, homography })
+      :sound(_) if is_edited_copy(view, usable, seen_in) =>
+        unusable.push(Unusable { view, flaw: :repeat })
+      :sound(homography) => {
+        for position in fingerprint_of(view.corners) {
+          seen_in.get_or_insert(position, []).push(usable.size)
+        }
+
+        usable.push(Usable { view, homography })
+      }
       :flawed(flaw) => unusable.push(Unusable { view, flaw })
     }
   }
@@ -64,14 +73,29 @@ pub fn screen(views: [View]) -> Screened {
 
 type Finding = sound(Homography) | flawed(Flaw)
 
+// This has the bits of a corner's x and y.
+type Position = (u64, u64)
+
 // A view's positions, whatever their order and their labels.
-type Fingerprint = List<(u64, u64)>
+type Fingerprint = List<Position>
 
 fn fingerprint_of(corners: [Corner]) -> Fingerprint {
   corners.map(corner => (corner.seen.x.bits(), corner.seen.y.bits())).sorted()
 }
 
-// `fingerprints` has those of the usable views so far.
+// Whether this view and a usable one share over half of the smaller one's positions. `seen_in` says
+// which of the usable views have each position.
+fn is_edited_copy(view: View, usable: [Usable], seen_in: Map<Position, List<Int>>) -> Bool {
+  var in_common = Map<Int, Int>()
+  for position in fingerprint_of(view.corners) {
+    others = seen_in.get(position) else continue
+    for at in others { in_common.increment(at) }
+  }
+
+  in_common.any((at, count) => 2 * count > min(view.corners.size, usable[at].view.corners.size))
+}
+
+// `fingerprints` has those of the sound views so far.
 fn examine(view: View, edit fingerprints: Set<Fingerprint>) -> Finding {
   if view.corners.size < min_corners { return :flawed(:too_few_corners) }
   if are_in_line(view.corners) { return :flawed(:corners_in_line) }
