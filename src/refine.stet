@@ -1,28 +1,13 @@
-// Refines the lens, its distortion and every view's pose together, by the Levenberg-Marquardt
-// method. Each pose affects only its own view, so the poses are eliminated from each step's
-// equations one at a time (a Schur complement). A step then takes time in proportion to the number
-// of corners.
+// Refines the lens, its distortion and every view's pose together. The lens's parameters are fx,
+// fy, cx, cy, k1 and k2, and a pose's are a rotation vector and a move.
 import vectors { vec3 }
 import extra/space
 import ./camera { Lens, Pose, Vec3 }
-import ./matrix { Matrix, add_scaled }
+import ./least_squares { Equations, Freedom, Linearized, Model, Parameters, Step }
 import ./views { Corner, View }
-
-// Views that determine the lens settle in some 10 to 30 attempts. Others may drift forever.
-const max_attempts = 200
-const first_damping = 1e-3
-const min_damping = 1e-12
-const max_damping = 1e9
-
-// The fit has settled when a step removes less than this share of the squared error.
-const min_gain = 1e-10
 
 // `poses` has one pose for each view. `squared_error` is in square pixels, summed over all corners.
 pub data Fit { lens: Lens, poses: List<Pose>, squared_error: F64 }
-
-// For a lens, these are fx, fy, cx, cy, k1 and k2. For a pose, they're a rotation vector and a
-// move.
-type Parameters = [F64; 6]
 
 // Returns none if a corner is behind the camera, or the error isn't finite.
 pub fn Fit.of(lens: Lens, take poses: List<Pose>, views: [View]) -> Fit? {
@@ -44,88 +29,40 @@ pub fn Fit.is_clearly_better(self, other: Fit) -> Bool {
   @squared_error < other.squared_error * (1.0 - 1e-6) - 1e-9
 }
 
-pub type Freedom = lens_and_poses | poses_only
+Fit is Model {
+  fn cost(self) -> F64 { @squared_error }
 
-pub fn improve(take start: Fit, views: [View], freedom: Freedom = :lens_and_poses) -> Fit {
-  var fit = start, equations = linearize(fit, views), damping = first_damping
-  for _ in 0..max_attempts {
-    if step(fit, equations, damping, views, freedom) is some(next)
-        and next.squared_error < fit.squared_error {
-      has_settled = fit.squared_error - next.squared_error < min_gain * fit.squared_error
-      fit = next
-      if has_settled { break }
-      equations = linearize(fit, views)
-      damping = max(damping / 10.0, min_damping)
-    } else {
-      damping *= 10.0
-      if damping > max_damping { break }
-    }
+  fn linearize(self, at: Int, corner: Corner) -> [Linearized; 2] {
+    linearize_corner(@lens, @poses[at], corner)
   }
 
-  fit
+  fn moved(self, step: Step, views: [View]) -> Fit? {
+    lens = moved_lens(@lens, step.lens)
+    if not (lens.fx > 0.0 and lens.fy > 0.0) { return none }
+
+    var poses = List<Pose>()
+    for at, pose in @poses { poses.push(try moved_pose(pose, step.poses[at])) }
+    Fit.of(lens, poses, views)
+  }
+}
+
+pub fn improve(take start: Fit, views: [View], freedom: Freedom = :lens_and_poses) -> Fit {
+  least_squares.improve(start, views, freedom)
 }
 
 // Returns each lens parameter's standard error, if the corners' coordinates have independent errors
 // whose standard deviation is `noise`. Returns none if the views leave some parameter free.
 pub fn standard_errors(fit: Fit, views: [View], noise: F64) -> Lens? {
-  reduced = try linearize(fit, views).eliminate_poses(damping: 0.0)
-  [fx, fy, cx, cy, k1, k2] = try reduced.lens.standard_errors(noise)
+  [fx, fy, cx, cy, k1, k2] = try Equations.of(fit, views).lens_errors(noise)
   Lens { fx, fy, cx, cy, k1, k2 }
 }
 
 // Returns the standard error of a pose's rotation, in radians, supposing that the lens is right.
 pub fn turn_error(lens: Lens, pose: Pose, view: View, noise: F64) -> F64? {
-  equations = linearize(try Fit.of(lens, [pose], [view]), [view])
-  errors = try equations.views[0].pose.standard_errors(noise)
+  equations = Equations.of(try Fit.of(lens, [pose], [view]), [view])
+  errors = try equations.pose_errors(0, noise)
   vec3(errors[0], errors[1], errors[2]).length()
 }
-
-// The normal equations of some parameters: `products` times their step should be `pull`.
-data Block { products: Matrix<6> = Matrix<6>.zero(), pull: Parameters = [0.0; 6] }
-
-fn Block.add(edit self, slopes: Parameters, miss: F64) {
-  @products.add_outer(slopes, slopes)
-  add_scaled(edit @pull, miss, slopes)
-}
-
-fn Block.standard_errors(self, noise: F64) -> Parameters? {
-  factor = try @products.cholesky()
-  units = Matrix<6>.identity().rows
-  var errors = [0.0; 6]
-  for i in 0..6 { errors[i] = noise * factor.solve(units[i])[i].sqrt() }
-  errors
-}
-
-fn Block.damped(self, damping: F64) -> Block {
-  var block = self
-  for i in 0..6 { block.products.rows[i][i] *= 1.0 + damping }
-  block
-}
-
-// `coupling` has a row for each of the lens's parameters, and a column for each of the pose's.
-data ViewEquations { pose: Block = Block {}, coupling: Matrix<6> = Matrix<6>.zero() }
-data Equations { lens: Block, views: List<ViewEquations> }
-
-fn linearize(fit: Fit, views: [View]) -> Equations {
-  var equations = Equations { lens: Block {}, views: [] }
-  for at, view in views {
-    var own = ViewEquations {}
-    for corner in view.corners {
-      for coordinate in linearize_corner(fit.lens, fit.poses[at], corner) {
-        equations.lens.add(coordinate.by_lens, coordinate.miss)
-        own.pose.add(coordinate.by_pose, coordinate.miss)
-        own.coupling.add_outer(coordinate.by_lens, coordinate.by_pose)
-      }
-    }
-
-    equations.views.push(own)
-  }
-
-  equations
-}
-
-// How far one coordinate of a corner is from its projection, and the projection's derivatives.
-data Linearized { miss: F64, by_lens: Parameters, by_pose: Parameters }
 
 fn linearize_corner(lens: Lens, pose: Pose, corner: Corner) -> [Linearized; 2] {
   point = pose.place(corner)
@@ -157,52 +94,6 @@ fn linearize_corner(lens: Lens, pose: Pose, corner: Corner) -> [Linearized; 2] {
 fn pose_slopes(by_point: Vec3, arm: Vec3) -> Parameters {
   by_turn = arm.cross(by_point)
   [by_turn.x, by_turn.y, by_turn.z, by_point.x, by_point.y, by_point.z]
-}
-
-// A pose's step is `alone`, less `response[i]` for each unit of the step in lens parameter i.
-data PoseSolution { alone: Parameters, response: [Parameters; 6] }
-data Reduced { lens: Block, poses: List<PoseSolution> }
-
-fn Equations.eliminate_poses(self, damping: F64) -> Reduced? {
-  var lens = @lens.damped(damping), poses = List<PoseSolution>()
-  for view in @views {
-    factor = try view.pose.damped(damping).products.cholesky()
-    alone = factor.solve(view.pose.pull)
-    var response = [[0.0; 6]; 6]
-    for i in 0..6 { response[i] = factor.solve(view.coupling.rows[i]) }
-    add_scaled(edit lens.pull, -1.0, view.coupling.apply(alone))
-    for i in 0..6 {
-      add_scaled(edit lens.products.rows[i], -1.0, view.coupling.apply(response[i]))
-    }
-
-    poses.push(PoseSolution { alone, response })
-  }
-
-  Reduced { lens, poses }
-}
-
-// Returns none if the equations have no solution, or it isn't a camera that could see the corners.
-fn step(fit: Fit, equations: Equations, damping: F64, views: [View], freedom: Freedom) -> Fit? {
-  reduced = try equations.eliminate_poses(damping)
-  lens_step = match freedom {
-    :lens_and_poses => (try reduced.lens.products.cholesky()).solve(reduced.lens.pull)
-    :poses_only => [0.0; 6]
-  }
-
-  lens = moved_lens(fit.lens, lens_step)
-  if not (lens.fx > 0.0 and lens.fy > 0.0) { return none }
-
-  var poses = List<Pose>()
-  for at, solution in reduced.poses {
-    var pose_step = copy solution.alone
-    for i in 0..6 {
-      add_scaled(edit pose_step, -lens_step[i], solution.response[i])
-    }
-
-    poses.push(try moved_pose(fit.poses[at], pose_step))
-  }
-
-  Fit.of(lens, poses, views)
 }
 
 fn moved_lens(lens: Lens, by: Parameters) -> Lens {
