@@ -27,6 +27,43 @@ pub fn Lens.project(self, point: Vec3) -> Point? {
   vec2(@cx + @fx * bent.x, @cy + @fy * bent.y)
 }
 
+// The x or the y of a point in the picture, and its derivatives. `by_lens` follows Lens's fields.
+pub data Coordinate { value: F64, by_lens: [F64; 6], by_point: Vec3 }
+
+pub fn Lens.project_with_slopes(self, point: Vec3) -> [Coordinate; 2] {
+  projected = @project(point) else panic("a fit's corners are in front of the camera")
+  (u, v) = (point.x / point.z, point.y / point.z)
+  r2 = u * u + v * v
+  bend = @distortion(r2)
+  bend_slope = 2.0 * (@k1 + 2.0 * @k2 * r2)
+  x_by_point = vec3(bend + u * u * bend_slope, u * v * bend_slope, -u * (bend + r2 * bend_slope))
+  y_by_point = vec3(u * v * bend_slope, bend + v * v * bend_slope, -v * (bend + r2 * bend_slope))
+
+  [
+    Coordinate {
+      value: projected.x,
+      by_lens: [u * bend, 0.0, 1.0, 0.0, @fx * u * r2, @fx * u * r2 * r2],
+      by_point: x_by_point * (@fx / point.z),
+    },
+    Coordinate {
+      value: projected.y,
+      by_lens: [0.0, v * bend, 0.0, 1.0, @fy * v * r2, @fy * v * r2 * r2],
+      by_point: y_by_point * (@fy / point.z),
+    },
+  ]
+}
+
+pub fn Lens.moved(self, by: [F64; 6]) -> Lens {
+  Lens {
+    fx: @fx + by[0],
+    fy: @fy + by[1],
+    cx: @cx + by[2],
+    cy: @cy + by[3],
+    k1: @k1 + by[4],
+    k2: @k2 + by[5],
+  }
+}
+
 // Distortion is a polynomial, which may turn back toward the principal point. Returns the true
 // radius at which it first does.
 fn Lens.fold_radius(self) -> F64? {

@@ -2,7 +2,7 @@
 // fy, cx, cy, k1 and k2, and a pose's are a rotation vector and a move.
 import vectors { vec3 }
 import extra/space
-import ./camera { Lens, Pose, Vec3 }
+import ./camera { Coordinate, Lens, Pose, Vec3 }
 import ./least_squares { Equations, Freedom, Linearized, Model, Parameters, Step }
 import ./views { Corner, View }
 
@@ -33,11 +33,14 @@ Fit is Model {
   fn cost(self) -> F64 { @squared_error }
 
   fn linearize(self, at: Int, corner: Corner) -> [Linearized; 2] {
-    linearize_corner(@lens, @poses[at], corner)
+    point = @poses[at].place(corner)
+    arm = point - @poses[at].at
+    [x, y] = @lens.project_with_slopes(point)
+    [linearized(x, corner.seen.x, arm), linearized(y, corner.seen.y, arm)]
   }
 
   fn moved(self, step: Step, views: [View]) -> Fit? {
-    lens = moved_lens(@lens, step.lens)
+    lens = @lens.moved(step.lens)
     if not (lens.fx > 0.0 and lens.fy > 0.0) { return none }
 
     var poses = List<Pose>()
@@ -64,46 +67,13 @@ pub fn turn_error(lens: Lens, pose: Pose, view: View, noise: F64) -> F64? {
   vec3(errors[0], errors[1], errors[2]).length()
 }
 
-fn linearize_corner(lens: Lens, pose: Pose, corner: Corner) -> [Linearized; 2] {
-  point = pose.place(corner)
-  miss =
-    corner.seen - (lens.project(point) else panic("a fit's corners are in front of the camera"))
-  (u, v) = (point.x / point.z, point.y / point.z)
-  r2 = u * u + v * v
-  bend = lens.distortion(r2)
-  bend_slope = 2.0 * (lens.k1 + 2.0 * lens.k2 * r2)
-  arm = point - pose.at
-  x_by_point = vec3(bend + u * u * bend_slope, u * v * bend_slope, -u * (bend + r2 * bend_slope))
-  y_by_point = vec3(u * v * bend_slope, bend + v * v * bend_slope, -v * (bend + r2 * bend_slope))
-
-  [
-    Linearized {
-      miss: miss.x,
-      by_lens: [u * bend, 0.0, 1.0, 0.0, lens.fx * u * r2, lens.fx * u * r2 * r2],
-      by_pose: pose_slopes(x_by_point * (lens.fx / point.z), arm),
-    },
-    Linearized {
-      miss: miss.y,
-      by_lens: [0.0, v * bend, 0.0, 1.0, lens.fy * v * r2, lens.fy * v * r2 * r2],
-      by_pose: pose_slopes(y_by_point * (lens.fy / point.z), arm),
-    },
-  ]
-}
-
 // `arm` runs from the pose's pivot to the point.
-fn pose_slopes(by_point: Vec3, arm: Vec3) -> Parameters {
-  by_turn = arm.cross(by_point)
-  [by_turn.x, by_turn.y, by_turn.z, by_point.x, by_point.y, by_point.z]
-}
-
-fn moved_lens(lens: Lens, by: Parameters) -> Lens {
-  Lens {
-    fx: lens.fx + by[0],
-    fy: lens.fy + by[1],
-    cx: lens.cx + by[2],
-    cy: lens.cy + by[3],
-    k1: lens.k1 + by[4],
-    k2: lens.k2 + by[5],
+fn linearized(projected: Coordinate, seen: F64, arm: Vec3) -> Linearized {
+  (by_turn, by_move) = (arm.cross(projected.by_point), projected.by_point)
+  Linearized {
+    miss: seen - projected.value,
+    by_lens: projected.by_lens,
+    by_pose: [by_turn.x, by_turn.y, by_turn.z, by_move.x, by_move.y, by_move.z],
   }
 }
 

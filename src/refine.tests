@@ -12,6 +12,10 @@ fn starting_fit(lens: Lens, views: [View]) -> Fit {
   Fit.of(lens, poses, views) else panic("the corners are in front of the camera")
 }
 
+fn linearize_corner(lens: Lens, pose: Pose, corner: Corner) -> [Linearized; 2] {
+  Fit { lens, poses: [pose], squared_error: 0.0 }.linearize(0, corner)
+}
+
 test "the derivatives match finite differences" {
   lens = Lens { ..rough, k1: -0.3, k2: 0.1 }
   view = Optics {}.photograph(good_shots[2])
@@ -21,7 +25,7 @@ test "the derivatives match finite differences" {
   nudge[parameter] = 1e-6
 
   before = linearize_corner(lens, pose, corner)[axis]
-  new_lens = linearize_corner(moved_lens(lens, nudge), pose, corner)[axis]
+  new_lens = linearize_corner(lens.moved(nudge), pose, corner)[axis]
   new_pose =
     linearize_corner(lens, moved_pose(pose, nudge) else panic("it's a small turn"), corner)[axis]
   expect ((before.miss - new_lens.miss) / 1e-6).is_near(before.by_lens[parameter], 1e-3)
