@@ -355,3 +355,10 @@ test "a copy that lacks a corner doesn't make a third view" {
   expect outcome(two + [View { name: "again", corners: two[0].corners[1..] }])
     is :refused(:too_few_views, _)
 }
+
+test "a rolling shutter doesn't tilt boards that all face the camera" {
+  var views = Optics {}.session(good_shots.map(shot => Shot { ..shot, yaw: 0.0, pitch: 0.0 }))
+  studio.smear(edit views[2], across: -0.03, down: 0.01)
+  studio.smear(edit views[3], across: -0.02, down: -0.01)
+  expect outcome(views) is :refused(_, _)
+}

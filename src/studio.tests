@@ -79,3 +79,13 @@ pub fn skip_row(edit view: View) {
     if corner.row >= 3 { corner.row += 1 }
   }
 }
+
+// Shifts each line of the picture in step with its height, as a rolling shutter does if the board
+// is moving.
+pub fn smear(edit view: View, across: F64, down: F64) {
+  for edit corner in view.corners {
+    corner.seen = corner.seen + vec2(across, down) * (corner.seen.y - 360.0)
+  }
+
+  view.corners.retain(corner => hd.contains(corner.seen))
+}
