@@ -362,3 +362,21 @@ test "a rolling shutter doesn't tilt boards that all face the camera" {
   studio.smear(edit views[3], across: -0.02, down: -0.01)
   expect outcome(views) is :refused(_, _)
 }
+
+test "parallel boards give no calibration, however many are stretched or sheared" {
+  seed = each(0..100)
+  var rng = random.new(seed)
+  (yaw, pitch) = (between(edit rng, -25.0, 25.0), between(edit rng, -25.0, 25.0))
+  shots = List.filled_by(rng.between(3, 8), _ => random_shot(edit rng, yaw, pitch))
+  var views = random_optics(edit rng).session(shots, seed)
+  spoiled = rng.between(1, views.size)
+  for edit view in views[..spoiled] {
+    if seed % 4 == 0 {
+      for edit corner in view.corners { corner.row *= 2 }
+    } else {
+      studio.smear(edit view, across: 0.03 * rng.normal(), down: 0.03 * rng.normal())
+    }
+  }
+
+  expect calibrate(screening.screen(views).usable, hd, max_error: 20.0) is :refused(_, _)
+}
