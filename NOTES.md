@@ -12,10 +12,10 @@ SPEC.md is a brief, and leaves these open. Each has the answer that the program 
 - **When do views "face the same way"?** When no two boards are 10 degrees apart. Moving the board
   or spinning it in its own plane doesn't make a new direction.
 - **Can a bad view supply the second direction?** No. A misnumbered or misplaced corner can make a
-  board look tilted, so the views that fit well have to give a calibration by themselves. The program
-  can only go by the errors and the pixels' shape: a fault that leaves the pixels square, and the errors
-  small, or alike and within a raised error limit, can still pass for a tilt. So can a fault that
-  several views share.
+  board look tilted, so the views that fit well have to give a calibration by themselves. They also
+  have to fit clearly better than parallel boards that are stretched. That's statistical: a fault that
+  changes a board's perspective can still pass for a tilt. A rolling shutter behind strong barrel
+  distortion does so in about 1 of 1,000 simulated sessions.
 
 ## Rules that must always hold
 1. I get no calibration from fewer than three usable views.
@@ -47,6 +47,8 @@ SPEC.md is a brief, and leaves these open. Each has the answer that the program 
 - If one focal length is over 1.1 times the other, a view's rows or columns may be numbered in twos. So
   the views that fit well are fitted again without every third one, in each of the three ways. Unless
   each of those fits is a calibration, there's none.
+- The views that fit well are also fitted as parallel boards, each stretched and sheared in its own way.
+  If that misses by at most 1.5 times their calibration's error, there's no calibration.
 - The fit starts from Zhang's model, from his with a centered principal point, and from guesses of a
   plain lens and a wide one, in case distortion misleads the first two. The report shows the start that
   ended best.

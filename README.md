@@ -73,7 +73,7 @@ d = 1 + k1·r² + k2·r⁴. [NOTES.md](NOTES.md) says exactly what makes a view 
 | A table that's accepted gives as many corners as it has lines, not counting the header and blank ones. Each line's corner is in the view that it names, and inside the frame. | Turning a line's text into a name and numbers, and that a good table is accepted. |
 | Each corner is counted in exactly one coverage cell, the one that has its pixel. The printed map is made from every cell's counts, including the `+n` of unusable views. | Lining up the map's columns, its letters and numbers, and which cells get brackets. |
 | A camera never passes with a required cell that has no usable view's corner, and exactly those cells are found to be empty. | That the advice names them. |
-| Fewer than three usable views give no calibration. A usable view has at least 6 corners, and isn't an exact copy of another. | Finding corners that are in line, or a copy that's renumbered or in another order, and that a good view is usable. |
+| Fewer than three usable views give no calibration. A usable view has at least 6 corners, and isn't an exact copy of another. | Finding corners that are in line, or a copy that's edited, renumbered or in another order, and that a good view is usable. |
 | A camera passes exactly when it has a calibration, both focal lengths' standard errors are within 1%, no usable view is over the error limit, and no required cell is empty or folded. | Working out the errors, the standard errors and where the distortion folds. |
 | The report's last line is `PASS`, and the exit code is 0, exactly when the camera passes. | That no other line says `PASS`, and the rest of the report's words and numbers. |
 
@@ -87,9 +87,9 @@ it, and it's proved that there's no calibration unless all of these hold:
 
 **Only tested:** that the fitted lens, directions and errors are the true ones. The tests photograph
 boards through known lenses, and expect those lenses back within their standard errors, and no
-calibration from parallel boards, even with a misplaced corner or misnumbered rows. That safeguard is
-statistical, and [NOTES.md](NOTES.md) says which faults could still get past it. No real camera has
-been tried.
+calibration from parallel boards, even with a misplaced corner, misnumbered rows or a rolling shutter.
+That safeguard is statistical, and [NOTES.md](NOTES.md) says which faults could still get past it. The
+fit may also stop short of the best lens. No real camera has been tried.
 
 **Checked at run time,** by a panic: indexes, integer overflow, and that a corner is inside the frame
 when it's counted.

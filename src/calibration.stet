@@ -4,6 +4,7 @@ import vectors { vec2 }
 import ./camera { Lens, Pose, Vec3 }
 import ./frame { Frame }
 import ./misfits
+import ./parallel
 import ./refine { Fit }
 import ./screening { Usable }
 import ./tilt
@@ -24,6 +25,10 @@ const max_focal_doubt = 0.04
 
 // Pixels are about square if neither focal length is over this many times the other.
 const max_aspect = 1.1
+
+// Parallel boards have to miss the corners by over this many times a calibration's error. It's more
+// than 1 because a stretched board only roughly imitates a rolling shutter.
+const parallel_margin = 1.5
 
 // One bad view can be the cause of a refusal, so a refusal keeps the views of any fit that was
 // made.
@@ -131,6 +136,10 @@ pub fn calibrate(usable: [Usable], frame: Frame, max_error: F64) -> Outcome {
         return :refused(:undetermined, found.views)
       }
 
+      if parallel.fits_within(parallel_margin * sound.error, sound.lens, kept, frame) {
+        return :refused(:undetermined, found.views)
+      }
+
       return outcome
     }
 
@@ -213,8 +222,7 @@ fn first_models(usable: [Usable], frame: Frame) -> List<FirstModel> {
     models.push(FirstModel { method: :zhang_centered, lens })
   }
 
-  (usual, short, center) = (frame.diagonal() / 2.0, frame.diagonal() * 0.375, frame.center())
-  plain = Lens { fx: usual, fy: usual, cx: center.x, cy: center.y }
+  (plain, short) = (Lens.plain(frame), frame.diagonal() * 0.375)
   wide = Lens { ..plain, fx: short, fy: short, k1: -0.25, k2: 0.055 }
   models
     + [FirstModel { method: :guess, lens: plain }, FirstModel { method: :wide_guess, lens: wide }]

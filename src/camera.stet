@@ -2,7 +2,7 @@
 // space, x runs right, y down and z forward.
 import vectors { vec2, vec3 }
 import extra/space
-import ./frame { Point }
+import ./frame { Frame, Point }
 import ./homography { Homography }
 import ./views { Corner }
 
@@ -13,6 +13,12 @@ const bisections = 53
 
 // The focal lengths (fx, fy) and the principal point (cx, cy) are in pixels.
 pub data Lens { fx: F64, fy: F64, cx: F64, cy: F64, k1: F64 = 0.0, k2: F64 = 0.0 }
+
+// Returns a centered lens with no distortion, which sees 90 degrees from corner to corner.
+pub fn Lens.plain(frame: Frame) -> Lens {
+  (focal, center) = (frame.diagonal() / 2.0, frame.center())
+  Lens { fx: focal, fy: focal, cx: center.x, cy: center.y }
+}
 
 // Returns the factor by which distortion scales a point's distance from the principal point.
 pub fn Lens.distortion(self, radius_squared: F64) -> F64 {
@@ -150,6 +156,6 @@ pub fn Lens.pose_for(self, homography: Homography) -> Pose? {
 }
 
 // Undoes the focal lengths and the principal point, on homogeneous coordinates.
-fn Lens.unproject(self, v: Vec3) -> Vec3 {
+pub fn Lens.unproject(self, v: Vec3) -> Vec3 {
   vec3((v.x - @cx * v.z) / @fx, (v.y - @cy * v.z) / @fy, v.z)
 }

@@ -1,0 +1,13 @@
+import ./studio { Optics, Shot, good_shots, hd }
+
+test "parallel boards fit exactly, however they're stretched, and tilted ones don't" {
+  (turn, error, fits) = each((0.0, 1e-6, true), (10.0, 0.2, false))
+  var shots = good_shots.map(shot => Shot { ..shot, yaw: 20.0, pitch: -15.0 })
+  shots[0].yaw += turn
+  var views = Optics { fy: 1000.0 }.session(shots)
+  for edit corner in views[1].corners { corner.row *= 2 }
+  for edit corner in views[2].corners { corner.column += corner.row }
+  usable = screening.screen(views).usable
+  expect usable.size == views.size
+  expect fits_within(error, Lens.plain(hd), usable, hd) == fits
+}
