@@ -363,6 +363,13 @@ test "a rolling shutter doesn't tilt boards that all face the camera" {
   expect outcome(views) is :refused(_, _)
 }
 
+test "a rolling shutter doesn't turn parallel boards apart" {
+  var views = Optics {}.session(good_shots.map(shot => Shot { ..shot, yaw: 5.0, pitch: 0.0 }))
+  studio.smear(edit views[3], across: 0.01, down: -0.03)
+  studio.smear(edit views[5], across: 0.06, down: 0.04)
+  expect outcome(views) is :refused(_, _)
+}
+
 test "parallel boards give no calibration, however many are stretched or sheared" {
   seed = each(0..100)
   var rng = random.new(seed)
