@@ -43,6 +43,11 @@ test "a board that fills a very wide lens's frame is usable" {
   expect flaw_of(wide.photograph(Shot { yaw: 10.0, square: 170.0 }).corners) is none
 }
 
+test "a close board that a wider lens bends by over a tenth is usable" {
+  wide = Optics { fx: 500.0, fy: 500.0, k1: -0.22, k2: 0.033 }
+  expect flaw_of(wide.photograph(Shot { square: 170.0 }).corners) is none
+}
+
 test "a copy of a view is left out, even in another order" {
   first = View { name: "first", corners: photographed() }
   screened = screen([first, View { name: "again", corners: first.corners.reversed() }])
