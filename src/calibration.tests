@@ -1,5 +1,5 @@
 import random
-import ./studio { Optics, Shot, good_shots, hd }
+import ./studio { Optics, Shot, between, good_shots, hd }
 
 // In each of these the boards are parallel, and v0 has its rows numbered 0, 2, 4 and so on.
 const three_with_doubled_rows: [u8] = embed "../test/doubled-rows-three.csv"
@@ -9,8 +9,6 @@ const six_with_doubled_rows: [u8] = embed "../test/doubled-rows-six.csv"
 const with_distant_scraps: [u8] = embed "../test/distant-scraps.csv"
 
 fn outcome(views: [View]) -> Outcome { calibrate(screening.screen(views).usable, hd, 0.5) }
-
-fn between(edit rng: random.Rng, low: F64, high: F64) -> F64 { low + (high - low) * rng.float() }
 
 // These run from a wide lens with strong barrel distortion to a long one with some pincushion.
 fn random_optics(edit rng: random.Rng) -> Optics {

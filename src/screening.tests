@@ -1,5 +1,5 @@
 import random
-import ./studio { Optics, Shot }
+import ./studio { Optics, Shot, between }
 
 fn flaw_of(corners: [Corner]) -> Flaw? {
   screen([View { name: "a", corners }]).unusable.first()?.flaw
@@ -46,6 +46,22 @@ test "a board that fills a very wide lens's frame is usable" {
 test "a close board that a wider lens bends by over a tenth is usable" {
   wide = Optics { fx: 500.0, fy: 500.0, k1: -0.22, k2: 0.033 }
   expect flaw_of(wide.photograph(Shot { square: 170.0 }).corners) is none
+}
+
+test "a true board is never called misnumbered, however close it is to a wide lens" {
+  var rng = random.new(each(0..500))
+  focal = between(edit rng, 480.0, 650.0)
+  k1 = between(edit rng, -0.3, -0.2)
+  wide = Optics { fx: focal, fy: focal, k1, k2: k1 * k1 * between(edit rng, 0.65, 1.0), noise: 0.2 }
+  shot = Shot {
+    yaw: between(edit rng, -30.0, 30.0),
+    pitch: between(edit rng, -30.0, 30.0),
+    spin: between(edit rng, -180.0, 180.0),
+    aim: (between(edit rng, 300.0, 980.0), between(edit rng, 200.0, 520.0)),
+    square: between(edit rng, 50.0, 200.0),
+  }
+
+  expect flaw_of(wide.photograph(shot).corners) != :not_a_board
 }
 
 test "a copy of a view is left out, even in another order" {

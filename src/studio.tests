@@ -27,6 +27,10 @@ pub data Shot {
   square: F64 = 55.0,                // This is about how many pixels wide a square looks.
 }
 
+pub fn between(edit rng: random.Rng, low: F64, high: F64) -> F64 {
+  low + (high - low) * rng.float()
+}
+
 fn turned(a: F64, b: F64, degrees: F64) -> (F64, F64) {
   angle = degrees.to_radians()
   (a * angle.cos() - b * angle.sin(), a * angle.sin() + b * angle.cos())
