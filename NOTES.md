@@ -37,6 +37,9 @@ SPEC.md is a brief, and leaves these open. Each has the answer that the program 
   the board, its mapping misses them by over 10% of their spread, the board is tilted more than about
   84 degrees, or it's a copy of an earlier usable view. That's when over half of the smaller one's
   positions are exactly those of the other.
+- A mapping that misses by over 10% is made again with barrel distortion taken out of the corners. If
+  it then misses by at most 8%, the view is judged by the new mapping, and that's the one whose error is
+  shown.
 - An unusable view is listed with its reason, after the usable ones, and doesn't stop a pass.
 - A usable view is never dropped from the printed lens for its error. It fails the camera until it's
   retaken.

@@ -79,7 +79,8 @@ d = 1 + k1·r² + k2·r⁴. [NOTES.md](NOTES.md) says exactly what makes a view 
 
 **Checked on every run.** The numerical work isn't proved right. The program checks what comes out of
 it, and it's proved that there's no calibration unless all of these hold:
-- Each usable view's mapping misses by at most 10% of its corners' spread, and isn't edge-on.
+- Each usable view's mapping misses by at most 10% of its corners' spread, and isn't edge-on. For a
+  very wide lens, that may be after its distortion is taken out. Measuring those is only tested.
 - Two of the boards, as they were fitted, are at least 10 degrees from parallel.
 - The principal point is in the frame, and both focal lengths' standard errors are within 4%.
 - Some of the usable views, fitted by themselves, pass those checks with no misfit among them. The

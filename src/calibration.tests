@@ -8,7 +8,7 @@ const six_with_doubled_rows: [u8] = embed "../test/doubled-rows-six.csv"
 // These are four good views, and two more that each have six corners of a distant board.
 const with_distant_scraps: [u8] = embed "../test/distant-scraps.csv"
 
-fn outcome(views: [View]) -> Outcome { calibrate(screening.screen(views).usable, hd, 0.5) }
+fn outcome(views: [View]) -> Outcome { calibrate(screening.screen(views, hd).usable, hd, 0.5) }
 
 // These run from a wide lens with strong barrel distortion to a long one with some pincushion.
 fn random_optics(edit rng: random.Rng) -> Optics {
@@ -161,14 +161,14 @@ test "one bad view doesn't give parallel boards a second direction" {
 // A fit of all the views is taken in by each of these sessions.
 test "a bad view that stands out is caught, whatever the error limit" {
   (fault, seed) = each((Fault.skipped_row, 16), (:skipped_row, 24), (:two_skipped_rows, 69))
-  usable = screening.screen(spoiled_parallel_views(fault, seed)).usable
+  usable = screening.screen(spoiled_parallel_views(fault, seed), hd).usable
   expect fit_and_judge(usable, hd) is :calibrated(_)
   expect calibrate(usable, hd, each(0.5, 100.0)) is :refused(:rests_on_misfits(names), _)
     and names[0] == "v1"
 }
 
 test "a bad view is caught when the fit has shared its error among the others" {
-  usable = screening.screen(spoiled_parallel_views(:doubled_rows, each(24, 25, 79, 100))).usable
+  usable = screening.screen(spoiled_parallel_views(:doubled_rows, each(24, 25, 79, 100)), hd).usable
   expect fit_and_judge(usable, hd) is :calibrated(_)
   expect calibrate(usable, hd, 0.5) is :refused(:rests_on_misfits(_), _)
 }
@@ -195,7 +195,7 @@ test "a lens that the model only roughly describes is calibrated, if the error l
     for edit corner in view.corners { corner.seen.y += 1.5 * (corner.seen.x / 50.0).sin() }
   }
 
-  usable = screening.screen(views).usable
+  usable = screening.screen(views, hd).usable
   expect calibrate(usable, hd, 0.5) is :refused(:rests_on_misfits(_), _)
   expect calibrate(usable, hd, 1.5) is :calibrated(_)
 }
@@ -251,7 +251,7 @@ test "boards face different ways from 10 degrees apart" {
 
 test "a stretched view that fits well doesn't give parallel boards a second direction" {
   table = each(three_with_doubled_rows, six_with_doubled_rows)
-  var usable = screening.screen(views.parse(table.utf8_lossy(), hd)).usable
+  var usable = screening.screen(views.parse(table.utf8_lossy(), hd), hd).usable
   usable.swap(0, each(0..usable.size))
   expect fit_and_judge(usable, hd) is :calibrated(found)
     and found.views.all(view => view.error < 0.5)
@@ -275,12 +275,12 @@ test "pixels that aren't square are believed only if no one view gives the secon
 test "standard errors suppose at least a tenth of a pixel of noise" {
   session = Optics { noise: each(0.0, 0.08) }.session(good_shots)
   (_, fit) =
-    best_fit(screening.screen(session).usable, session, hd) else panic("good views have a fit")
+    best_fit(screening.screen(session, hd).usable, session, hd) else panic("good views have a fit")
   expect refine.standard_errors(fit, session, noise: 0.1) == calibrated(session).standard_errors
 }
 
 test "the fit has four starts, and Zhang's comes first" {
-  usable = screening.screen(Optics {}.session(good_shots)).usable
+  usable = screening.screen(Optics {}.session(good_shots), hd).usable
   expect first_models(usable, hd).map(model => model.method)
     == [Method.zhang, :zhang_centered, :guess, :wide_guess]
 }
@@ -316,7 +316,7 @@ fn expect_as_good_as_true_lens(exact: [View], noise: F64, edit rng: random.Rng) 
     noisy.push(View { ..view, corners })
   }
 
-  screened = screening.screen(noisy)
+  screened = screening.screen(noisy, hd)
   used = screened.usable_views()
   (_, fit) = best_fit(screened.usable, used, hd) else panic("good views have a fit")
   expect used.size >= 3
@@ -383,5 +383,5 @@ test "parallel boards give no calibration, however many are stretched or sheared
     }
   }
 
-  expect calibrate(screening.screen(views).usable, hd, max_error: 20.0) is :refused(_, _)
+  expect calibrate(screening.screen(views, hd).usable, hd, max_error: 20.0) is :refused(_, _)
 }

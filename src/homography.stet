@@ -71,6 +71,9 @@ pub fn estimate(corners: [Corner]) -> Homography? {
   Homography { matrix, middle: board.center, error, spread: picture.spread }
 }
 
+// Whether it misses the corners by at most this share of their spread.
+pub fn Homography.is_within(self, share: F64) -> Bool { @error <= share * @spread }
+
 // Returns how square the board's middle looks: 1 for a square, and 0 if it's squashed to a line.
 pub fn Homography.squareness(self) -> F64 {
   middle = @matrix.apply(vectors.Vec3.of(@middle, 1.0))

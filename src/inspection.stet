@@ -90,7 +90,7 @@ pub fn inspect(views: [View], standard: Standard) -> Inspection {
     }
   }
 
-  screened = screening.screen(views)
+  screened = screening.screen(views, standard.frame)
   outcome = calibration.calibrate(screened.usable, standard.frame, standard.max_error)
   used = coverage.count(screened.usable_views(), standard.grid, standard.frame)
   unused = coverage.count(screened.unusable_views(), standard.grid, standard.frame)

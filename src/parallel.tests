@@ -7,7 +7,7 @@ test "parallel boards fit exactly, however they're stretched, and tilted ones do
   var views = Optics { fy: 1000.0 }.session(shots)
   for edit corner in views[1].corners { corner.row *= 2 }
   for edit corner in views[2].corners { corner.column += corner.row }
-  usable = screening.screen(views).usable
+  usable = screening.screen(views, hd).usable
   expect usable.size == views.size
   expect fits_within(error, Lens.plain(hd), usable, hd) == fits
 }

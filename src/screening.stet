@@ -1,4 +1,6 @@
 // Decides which views can be used to calibrate.
+import ./camera { Lens }
+import ./frame { Frame }
 import ./homography { Homography }
 import ./views { Corner, View }
 
@@ -8,9 +10,11 @@ const min_corners = 6
 // This is a tilt of about 84 degrees.
 const min_squareness = 0.2
 
-// A mapping may miss the corners by this share of their spread. Lens distortion accounts for a few
-// percent at most.
+// A mapping may miss the corners by this share of their spread.
 const max_relative_error = 0.1
+
+// The share is smaller once distortion is taken out, since the best of many tries flatters a view.
+const max_straightened_error = 0.08
 
 pub table Flaw    | message: Str {
   too_few_corners | "it has fewer than 6 corners"
@@ -33,7 +37,7 @@ spec fn is_fit_to_use(each: Usable) -> Bool {
     and each.homography.squareness() >= 0.2
 }
 
-pub fn screen(views: [View]) -> Screened {
+pub fn screen(views: [View], frame: Frame) -> Screened {
   // Each view goes, unchanged, into exactly one of the two lists.
   claim is_permutation(
     result.usable.map(each => each.view) + result.unusable.map(each => each.view),
@@ -54,7 +58,7 @@ pub fn screen(views: [View]) -> Screened {
   for view in views {
     invariant every each in usable { fingerprints.has(fingerprint_of(each.view.corners)) }
 
-    match examine(view, edit fingerprints) {
+    match examine(view, frame, edit fingerprints) {
       :sound(_) if is_edited_copy(view, usable, seen_in) =>
         unusable.push(Unusable { view, flaw: :repeat })
       :sound(homography) => {
@@ -96,18 +100,43 @@ fn is_edited_copy(view: View, usable: [Usable], seen_in: Map<Position, List<Int>
 }
 
 // `fingerprints` has those of the sound views so far.
-fn examine(view: View, edit fingerprints: Set<Fingerprint>) -> Finding {
+fn examine(view: View, frame: Frame, edit fingerprints: Set<Fingerprint>) -> Finding {
   if view.corners.size < min_corners { return :flawed(:too_few_corners) }
   if are_in_line(view.corners) { return :flawed(:corners_in_line) }
 
-  mapping = homography.estimate(view.corners) else return :flawed(:not_a_board)
-  if not (mapping.error <= max_relative_error * mapping.spread) { return :flawed(:not_a_board) }
+  mapping = fair_mapping(view.corners, frame) else return :flawed(:not_a_board)
+  if not mapping.is_within(max_relative_error) { return :flawed(:not_a_board) }
   if not (mapping.squareness() >= min_squareness) { return :flawed(:edge_on) }
 
   fingerprint = fingerprint_of(view.corners)
   if fingerprints.has(fingerprint) { return :flawed(:repeat) }
   fingerprints.add(fingerprint)
   :sound(mapping)
+}
+
+// A very wide lens can bend a close board by more than a mapping may miss. The lens isn't known
+// yet, so such a view is straightened by whichever of a range of lenses suits it best.
+fn fair_mapping(corners: [Corner], frame: Frame) -> Homography? {
+  plain = homography.estimate(corners)
+  if plain is some(mapping) and mapping.is_within(max_relative_error) { return plain }
+
+  straightened = wide_lenses(frame).filter_map(lens => lens.undistorted_mapping(corners))
+  best = straightened.min_by(mapping => mapping.error / mapping.spread) else return plain
+  if best.is_within(max_straightened_error) { best } else { plain }
+}
+
+// A shorter focal length bends the picture just as a stronger k1 does, so k1 needn't vary. None of
+// these lenses has a fold.
+fn wide_lenses(frame: Frame) -> List<Lens> {
+  var lenses = List<Lens>()
+  for percent in 20..60 by 2 {
+    focal = frame.diagonal() * F64(percent) / 100.0
+    for k2 in [0.035, 0.045, 0.06] {
+      lenses.push(Lens { ..Lens.plain(frame), fx: focal, fy: focal, k1: -0.25, k2 })
+    }
+  }
+
+  lenses
 }
 
 // Whether all the corners, or all but one, are on one line of the board. Then they leave the

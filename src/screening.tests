@@ -1,8 +1,8 @@
 import random
-import ./studio { Optics, Shot, between }
+import ./studio { Optics, Shot, between, hd }
 
 fn flaw_of(corners: [Corner]) -> Flaw? {
-  screen([View { name: "a", corners }]).unusable.first()?.flaw
+  screen([View { name: "a", corners }], hd).unusable.first()?.flaw
 }
 
 fn photographed(shot: Shot = Shot { yaw: 20.0 }) -> List<Corner> {
@@ -48,6 +48,13 @@ test "a close board that a wider lens bends by over a tenth is usable" {
   expect flaw_of(wide.photograph(Shot { square: 170.0 }).corners) is none
 }
 
+test "a close board is usable through a wide lens that's off center, and nearly folds" {
+  wide = Optics { fx: 460.0, fy: 460.0, cx: 672.0, cy: 388.0, k1: -0.333, k2: 0.0625 }
+  corners = wide.photograph(Shot { yaw: each(-25.0, 0.0, 25.0), square: 165.0 }).corners
+  expect homography.estimate(corners) is some(plain) and not plain.is_within(0.1)
+  expect flaw_of(corners) is none
+}
+
 test "a true board is never called misnumbered, however close it is to a wide lens" {
   var rng = random.new(each(0..500))
   focal = between(edit rng, 480.0, 650.0)
@@ -66,7 +73,7 @@ test "a true board is never called misnumbered, however close it is to a wide le
 
 test "a copy of a view is left out, even in another order" {
   first = View { name: "first", corners: photographed() }
-  screened = screen([first, View { name: "again", corners: first.corners.reversed() }])
+  screened = screen([first, View { name: "again", corners: first.corners.reversed() }], hd)
   expect screened.usable_views() == [first]
   expect screened.unusable.map(each => each.flaw) == [Flaw.repeat]
 }
@@ -107,7 +114,7 @@ test "one picture is one view, though its copy is cut, touched up or renumbered"
 
   var views: List<View> = [View { name: "a", corners: photographed() }, View { name: "b", corners }]
   rng.shuffle(edit views)
-  screened = screen(views)
+  screened = screen(views, hd)
   expect screened.usable_views() == [views[0]]
   expect screened.unusable.map(each => each.flaw) == [Flaw.repeat]
 }
@@ -123,5 +130,5 @@ test "a board that's turned about a line of its corners is a new view" {
     corners: view.corners.filter(corner => first <= Int(corner.column) <= last),
   })
 
-  expect screen(views).usable.size == 3
+  expect screen(views, hd).usable.size == 3
 }
