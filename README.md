@@ -69,7 +69,7 @@ d = 1 + k1·r² + k2·r⁴. [NOTES.md](NOTES.md) says exactly what makes a view 
 
 | What's proved | Where the proof stops, and tests take over |
 |-|-|
-| The report and the exit code come from one inspection, of the table and the options that were read. | Reading the options, and their defaults. |
+| The report and the exit code come from one inspection, of the table and the options that were read. Its views are screened and calibrated with that frame and error limit. | Reading the options, and their defaults. |
 | A table that's accepted gives as many corners as it has lines, not counting the header and blank ones. Each line's corner is in the view that it names, and inside the frame. | Turning a line's text into a name and numbers, and that a good table is accepted. |
 | Each corner is counted in exactly one coverage cell, the one that has its pixel. The printed map is made from every cell's counts, including the `+n` of unusable views. | Lining up the map's columns, its letters and numbers, and which cells get brackets. |
 | A camera never passes with a required cell that has no usable view's corner, and exactly those cells are found to be empty. | That the advice names them. |

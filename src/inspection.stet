@@ -45,6 +45,18 @@ pub spec fn usable_corners(cell: Cell, screened: Screened, standard: Standard) -
 }
 
 pub fn inspect(views: [View], standard: Standard) -> Inspection {
+  // What's proved of `screen` and `calibrate` holds for these views, and for this standard.
+  claim any screening.screen(given, frame) returned sorted {
+    identical(given, views) and frame == standard.frame and identical(sorted, result.screened)
+  }
+
+  claim any calibration.calibrate(usable, frame, max_error) returned judged {
+    identical(usable, result.screened.usable)
+      and frame == standard.frame
+      and identical(max_error, standard.max_error)
+      and identical(judged, result.outcome)
+  }
+
   // Each corner that was supplied is counted in its own cell, as either used or unused.
   claim every cell: Cell {
     result.used.in_cell(cell) + result.unused.in_cell(cell)
