@@ -16,6 +16,15 @@ SPEC.md is a brief, and leaves these open. Each has the answer that the program 
   have to fit clearly better than parallel boards that are stretched. That's statistical: a fault that
   changes a board's perspective can still pass for a tilt. A rolling shutter behind strong barrel
   distortion does so in about 1 of 1,000 simulated sessions.
+- **Are two pictures of a board that hasn't moved two views?** Yes, unless their positions are exactly
+  the same. So a copy that's rounded differently counts too, and can be the third view. The alternative
+  is to count nearly equal views once, which would also drop the repeats from a tripod.
+- **Should a camera fail for an error that's under the limit, but more than its noise explains?** It
+  doesn't. So with a board that's slightly bowed, misprinted or moving, it can pass with a focal length
+  that's several percent out. A tighter `--max-error` catches more of those.
+- **How well must the principal point and the distortion be known?** Only the focal length's standard
+  error is limited. A long lens, of 9,000 px on a frame of 1280, can pass with a principal point that's
+  250 px out.
 
 ## Rules that must always hold
 1. I get no calibration from fewer than three usable views.
@@ -24,7 +33,8 @@ SPEC.md is a brief, and leaves these open. Each has the answer that the program 
 4. A camera never passes with an empty required cell, however small its error, and I'm told of
    each such cell.
 5. A camera never passes while one of its usable views is over the error limit.
-6. The lens that I'm given is the one that took my pictures, as nearly as their noise allows.
+6. The lens that I'm given is the one that took my pictures, as nearly as their noise allows, if
+   the board was flat, square and still.
 
 ## Other rules
 - A corner has to be in the frame (0 ≤ x < width, 0 ≤ y < height), its view has to have a name, and

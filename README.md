@@ -90,7 +90,9 @@ it, and it's proved that there's no calibration unless all of these hold:
 boards through known lenses, and expect those lenses back within their standard errors, and no
 calibration from parallel boards, even with a misplaced corner, misnumbered rows or a rolling shutter.
 That safeguard is statistical, and [NOTES.md](NOTES.md) says which faults could still get past it. The
-fit may also stop short of the best lens. No real camera has been tried.
+standard errors count only random noise, and not a board that's bowed, misprinted or moving. For a long
+lens they can understate the principal point's doubt, and the fit may stop short of the best lens. No
+real camera has been tried.
 
 **Checked at run time,** by a panic: indexes, integer overflow, and that a corner is inside the frame
 when it's counted.
