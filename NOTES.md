@@ -1,30 +1,12 @@
 # Notes
 
 ## Open questions
-SPEC.md is a brief, and leaves these open. Each has the answer that the program uses.
+Each has the answer that the program uses.
 
-- **Do the corners of an unusable view count as coverage?** They're counted in their cells, since
-  every corner is, but apart from the others. They don't fill a cell, since they say nothing about
-  the lens there.
-- **Which cells are required?** All of them, unless the technician names some as optional.
-- **How small an error passes?** Half a pixel (root mean square) in every view, unless the
-  technician sets another limit.
-- **When do views "face the same way"?** When no two boards are 10 degrees apart. Moving the board
-  or spinning it in its own plane doesn't make a new direction.
-- **Can a bad view supply the second direction?** No. A misnumbered or misplaced corner can make a
-  board look tilted, so the views that fit well have to give a calibration by themselves. They also
-  have to fit clearly better than parallel boards that are stretched. That's statistical: a fault that
-  changes a board's perspective can still pass for a tilt. A rolling shutter behind strong barrel
-  distortion does so in about 1 of 1,000 simulated sessions.
-- **Are two pictures of a board that hasn't moved two views?** Yes, unless their positions are exactly
-  the same. So a copy that's rounded differently counts too, and can be the third view. The alternative
-  is to count nearly equal views once, which would also drop the repeats from a tripod.
-- **Should a camera fail for an error that's under the limit, but more than its noise explains?** It
-  doesn't. So with a board that's slightly bowed, misprinted or moving, it can pass with a focal length
-  that's several percent out. A tighter `--max-error` catches more of those.
-- **How well must the principal point and the distortion be known?** Only the focal length's standard
-  error is limited. A long lens, of 9,000 px on a frame of 1280, can pass with a principal point that's
-  250 px out.
+- **Does a direction beyond the fold count as landing on a pixel?** No. Far enough out, the polynomial
+  comes back to every pixel, so no cell would ever be folded for want of a direction. If several
+  directions short of the fold land on a pixel, its doubt is that of the one nearest the axis.
+- **What's the worst doubt, if one can't be worked out?** The row says `unknown`.
 
 ## Rules that must always hold
 1. I get no calibration from fewer than three usable views.
@@ -35,8 +17,28 @@ SPEC.md is a brief, and leaves these open. Each has the answer that the program 
 5. A camera never passes while one of its usable views is over the error limit.
 6. The lens that I'm given is the one that took my pictures, as nearly as their noise allows, if
    the board was flat, square and still.
+7. With `full`, a camera never passes while a required cell's doubt is over my limit, however small
+   its error.
+8. The extra terms never get me a calibration from views that all face the same way, even through a
+   decentered lens.
+9. I'm told to run again with `full` only if that run really has every view within the limit.
 
 ## Other rules
+- The corners of an unusable view are counted in their cells, but apart from the others. They don't
+  fill a cell.
+- Every cell is required, unless the technician names it as optional.
+- Views face the same way when no two boards are 10 degrees apart. Moving the board or spinning it in
+  its own plane doesn't make a new direction.
+- A bad view can't supply the second direction. The checks for that, below, are statistical: a fault
+  that changes a board's perspective can still pass for a tilt. A rolling shutter behind strong barrel
+  distortion does so in about 1 of 1,000 simulated sessions.
+- Two pictures of a board that hasn't moved are two views, unless their positions are exactly the same.
+  So a copy that's rounded differently counts too, and can be the third view.
+- An error that's under the limit doesn't fail a camera, even if it's more than the noise explains. So
+  with a board that's slightly bowed, misprinted or moving, a camera can pass with a focal length that's
+  several percent out. A tighter `--max-error` catches more of those.
+- The principal point's standard error isn't limited, and with `radial` nor is the distortion's. A long
+  lens, of 9,000 px on a frame of 1280, can pass with a principal point that's 250 px out.
 - A corner has to be in the frame (0 ≤ x < width, 0 ≤ y < height), its view has to have a name, and
   no view may give the same column and row twice. Otherwise the whole table is refused.
 - Columns and rows run from 0 to 65535, and a frame's sides from 1 to 1,000,000 pixels.
@@ -74,3 +76,16 @@ SPEC.md is a brief, and leaves these open. Each has the answer that the program 
   back inside a required cell, so that part of it couldn't be undistorted.
 - Standard errors suppose at least 0.1 px of noise in the corners.
 - In Zhang's model, a view that's under half as wide as the largest counts for less.
+- With `full`, every fit has all nine values: the printed lens, the fits that leave views out, and the
+  parallel boards. The noise is estimated with nine values used up. The first models have no k3, p1 or p2.
+- The fold is where r·d first stops growing, with the tangential terms left out. A cell is folded if one
+  of its four corner pixels is at or beyond the fold, or if no direction lands on one.
+- With `full`, each required cell that isn't folded has a doubt, even if it's empty. It's the largest at
+  its four corner pixels. A pixel's doubt is √(variance of x + variance of y) of where its direction
+  lands, from the five distortion terms' block of the whole fit's covariance, correlations included.
+- A camera fails if a doubt, unrounded, is over `--max-doubt` or can't be worked out. The advice names
+  those cells last. It leaves out the empty ones, and names none while a view is over the error limit.
+- With `radial`, if the advice would name views to retake or to check, the usable views are calibrated
+  with `full` too. If that gives a calibration with each of them within the error limit, one first step,
+  to run again with `full`, replaces those steps and the line about the first retake. No other run makes
+  that second calibration.
