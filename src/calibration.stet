@@ -173,7 +173,7 @@ fn fit_and_judge(usable: [Usable], frame: Frame) -> Outcome {
   noise = max((fit.squared_error / F64(2 * corners - 6 - 6 * views.size)).sqrt(), min_noise)
   if not tilt.surely_differs(fit, views, noise) { return :refused(:undetermined, fitted) }
   standard_errors =
-    refine.standard_errors(fit, views, noise) else return :refused(:undetermined, fitted)
+    refine.standard_errors(fit, views, :radial, noise) else return :refused(:undetermined, fitted)
 
   error = (fit.squared_error / F64(corners)).sqrt()
   calibration = Calibration { first, lens: fit.lens, standard_errors, error, views: fitted }
@@ -237,7 +237,7 @@ fn best_fit(usable: [Usable], views: [View], frame: Frame) -> (FirstModel, Fit)?
     )
     if poses.size < views.size { continue }
     start = Fit.of(first.lens, poses, views) else continue
-    fit = tilt.settle(refine.improve(start, views), views)
+    fit = tilt.settle(refine.improve(start, views, :lens_and_poses(:radial)), views)
     if best is some((_, earlier)) and not fit.is_clearly_better(earlier) { continue }
     best = (first, fit)
   }

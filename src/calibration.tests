@@ -276,7 +276,8 @@ test "standard errors suppose at least a tenth of a pixel of noise" {
   session = Optics { noise: each(0.0, 0.08) }.session(good_shots)
   (_, fit) =
     best_fit(screening.screen(session, hd).usable, session, hd) else panic("good views have a fit")
-  expect refine.standard_errors(fit, session, noise: 0.1) == calibrated(session).standard_errors
+  expect refine.standard_errors(fit, session, :radial, noise: 0.1)
+    == calibrated(session).standard_errors
 }
 
 test "the fit has four starts, and Zhang's comes first" {

@@ -1,5 +1,5 @@
-// The camera model: a pinhole with no skew, and two terms of radial distortion. In the camera's
-// space, x runs right, y down and z forward.
+// The camera model: a pinhole with no skew, three terms of radial distortion and two of tangential.
+// In the camera's space, x runs right, y down and z forward.
 import vectors { vec2, vec3 }
 import extra/space
 import ./frame { Frame, Point }
@@ -11,8 +11,24 @@ pub type Vec3 = vectors.Vec3<F64>
 // This is one for each bit of an F64's precision.
 const bisections = 53
 
+// Which terms are fitted. `parameters` counts a lens's fields from the first, and the rest stay 0.
+pub table Distortion | parameters: u8 {
+  radial             | 6
+  full               | 9
+}
+
 // The focal lengths (fx, fy) and the principal point (cx, cy) are in pixels.
-pub data Lens { fx: F64, fy: F64, cx: F64, cy: F64, k1: F64 = 0.0, k2: F64 = 0.0 }
+pub data Lens {
+  fx: F64,
+  fy: F64,
+  cx: F64,
+  cy: F64,
+  k1: F64 = 0.0,
+  k2: F64 = 0.0,
+  k3: F64 = 0.0,
+  p1: F64 = 0.0,
+  p2: F64 = 0.0,
+}
 
 // Returns a centered lens with no distortion, which sees 90 degrees from corner to corner.
 pub fn Lens.plain(frame: Frame) -> Lens {
@@ -20,46 +36,77 @@ pub fn Lens.plain(frame: Frame) -> Lens {
   Lens { fx: focal, fy: focal, cx: center.x, cy: center.y }
 }
 
-// Returns the factor by which distortion scales a point's distance from the principal point.
+// Returns the factor by which radial distortion scales a point's distance from the principal point.
 pub fn Lens.distortion(self, radius_squared: F64) -> F64 {
-  1.0 + radius_squared * (@k1 + radius_squared * @k2)
+  1.0 + radius_squared * (@k1 + radius_squared * (@k2 + radius_squared * @k3))
 }
+
+// The tangential terms move a point w by r²·P + 2·(P·w)·w, where P is this.
+fn Lens.decentering(self) -> Point { vec2(@p2, @p1) }
 
 // Returns where a point appears in the picture, or none if it isn't in front of the camera.
 pub fn Lens.project(self, point: Vec3) -> Point? {
   if not (point.z > 0.0) { return none }
   ideal = point.xy() / point.z
-  bent = ideal * @distortion(ideal.length_squared())
+  r2 = ideal.length_squared()
+  bent = ideal * (@distortion(r2) + 2.0 * @decentering().dot(ideal)) + @decentering() * r2
   vec2(@cx + @fx * bent.x, @cy + @fy * bent.y)
 }
 
 // The x or the y of a point in the picture, and its derivatives. `by_lens` follows Lens's fields.
-pub data Coordinate { value: F64, by_lens: [F64; 6], by_point: Vec3 }
+pub data Coordinate { value: F64, by_lens: [F64; 9], by_point: Vec3 }
 
 pub fn Lens.project_with_slopes(self, point: Vec3) -> [Coordinate; 2] {
   projected = @project(point) else panic("a fit's corners are in front of the camera")
   (u, v) = (point.x / point.z, point.y / point.z)
   r2 = u * u + v * v
   bend = @distortion(r2)
-  bend_slope = 2.0 * (@k1 + 2.0 * @k2 * r2)
+  bend_slope = 2.0 * (@k1 + r2 * (2.0 * @k2 + 3.0 * @k3 * r2))
   x_by_point = vec3(bend + u * u * bend_slope, u * v * bend_slope, -u * (bend + r2 * bend_slope))
   y_by_point = vec3(u * v * bend_slope, bend + v * v * bend_slope, -v * (bend + r2 * bend_slope))
+
+  // The tangential terms shift the point by p1 times one of these, and p2 times the other.
+  (by_p1, by_p2) = (vec2(2.0 * u * v, r2 + 2.0 * v * v), vec2(r2 + 2.0 * u * u, 2.0 * u * v))
+  shift = by_p1 * @p1 + by_p2 * @p2
+  shear = 2.0 * (@p1 * u + @p2 * v)
+  x_shift_by_point = vec3(2.0 * @p1 * v + 6.0 * @p2 * u, shear, -2.0 * shift.x)
+  y_shift_by_point = vec3(shear, 6.0 * @p1 * v + 2.0 * @p2 * u, -2.0 * shift.y)
 
   [
     Coordinate {
       value: projected.x,
-      by_lens: [u * bend, 0.0, 1.0, 0.0, @fx * u * r2, @fx * u * r2 * r2],
-      by_point: x_by_point * (@fx / point.z),
+      by_lens: [
+        u * bend + shift.x,
+        0.0,
+        1.0,
+        0.0,
+        @fx * u * r2,
+        @fx * u * r2 * r2,
+        @fx * u * r2 * r2 * r2,
+        @fx * by_p1.x,
+        @fx * by_p2.x,
+      ],
+      by_point: (x_by_point + x_shift_by_point) * (@fx / point.z),
     },
     Coordinate {
       value: projected.y,
-      by_lens: [0.0, v * bend, 0.0, 1.0, @fy * v * r2, @fy * v * r2 * r2],
-      by_point: y_by_point * (@fy / point.z),
+      by_lens: [
+        0.0,
+        v * bend + shift.y,
+        0.0,
+        1.0,
+        @fy * v * r2,
+        @fy * v * r2 * r2,
+        @fy * v * r2 * r2 * r2,
+        @fy * by_p1.y,
+        @fy * by_p2.y,
+      ],
+      by_point: (y_by_point + y_shift_by_point) * (@fy / point.z),
     },
   ]
 }
 
-pub fn Lens.moved(self, by: [F64; 6]) -> Lens {
+pub fn Lens.moved(self, by: [F64; 9]) -> Lens {
   Lens {
     fx: @fx + by[0],
     fy: @fy + by[1],
@@ -67,6 +114,9 @@ pub fn Lens.moved(self, by: [F64; 6]) -> Lens {
     cy: @cy + by[3],
     k1: @k1 + by[4],
     k2: @k2 + by[5],
+    k3: @k3 + by[6],
+    p1: @p1 + by[7],
+    p2: @p2 + by[8],
   }
 }
 

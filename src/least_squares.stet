@@ -1,8 +1,9 @@
-// Fits a model to the corners by the Levenberg-Marquardt method. A model has six parameters that
+// Fits a model to the corners by the Levenberg-Marquardt method. A model has nine parameters that
 // all views share, its lens, and six more for each view, its pose. Each pose affects only its own
 // view, so the poses are eliminated from each step's equations one at a time (a Schur complement).
 // A step then takes time in proportion to the number of corners.
-import ./matrix { Matrix, add_scaled }
+import ./camera { Distortion }
+import ./matrix { Matrix, add_scaled, dot, resized }
 import ./views { Corner, View }
 
 // Views that determine the lens settle in some 10 to 30 attempts. Others may drift forever.
@@ -14,12 +15,13 @@ const max_damping = 1e9
 // The fit has settled when a step removes less than this share of the squared error.
 const min_gain = 1e-10
 
-pub type Parameters = [F64; 6]
+pub type LensParameters = [F64; 9]
+pub type PoseParameters = [F64; 6]
 
 // How far one coordinate of a corner is from its projection, and the projection's derivatives.
-pub data Linearized { miss: F64, by_lens: Parameters, by_pose: Parameters }
+pub data Linearized { miss: F64, by_lens: LensParameters, by_pose: PoseParameters }
 
-pub data Step { lens: Parameters, poses: List<Parameters> }
+pub data Step { lens: LensParameters, poses: List<PoseParameters> }
 
 pub trait Model {
   // Returns the squared error, summed over all corners.
@@ -32,18 +34,27 @@ pub trait Model {
   moved(self, step: Step, views: [View]) -> Self?
 }
 
-pub type Freedom = lens_and_poses | poses_only
+pub type Freedom = lens_and_poses(Distortion) | poses_only
 
 pub fn improve<M: Model + Owned>(take start: M, views: [View], freedom: Freedom) -> M {
-  var model = start, equations = Equations.of(model, views), damping = first_damping
+  match freedom {
+    :poses_only => descend<0, M>(start, views)
+    :lens_and_poses(:radial) => descend<6, M>(start, views)
+    :lens_and_poses(:full) => descend<9, M>(start, views)
+  }
+}
+
+// Moves the poses and the lens's first n parameters. The others take no time in the equations.
+fn descend<n, M: Model + Owned>(take start: M, views: [View]) -> M {
+  var model = start, equations = Equations<n>.of(model, views), damping = first_damping
   for _ in 0..max_attempts {
-    if equations.solve(damping, freedom) is some(step)
+    if equations.solve(damping) is some(step)
         and model.moved(step, views) is some(next)
         and next.cost() < model.cost() {
       has_settled = model.cost() - next.cost() < min_gain * model.cost()
       model = next
       if has_settled { break }
-      equations = Equations.of(model, views)
+      equations = Equations<n>.of(model, views)
       damping = max(damping / 10.0, min_damping)
     } else {
       damping *= 10.0
@@ -55,40 +66,47 @@ pub fn improve<M: Model + Owned>(take start: M, views: [View], freedom: Freedom)
 }
 
 // The normal equations of some parameters: `products` times their step should be `pull`.
-data Block { products: Matrix<6> = Matrix<6>.zero(), pull: Parameters = [0.0; 6] }
+data Block<n> { products: Matrix<n>, pull: [F64; n] }
 
-fn Block.add(edit self, slopes: Parameters, miss: F64) {
+fn Block.zero<n>() -> Block<n> { Block { products: Matrix<n>.zero(), pull: [0.0; n] } }
+
+fn Block.add<n>(edit self, slopes: [F64; n], miss: F64) {
   @products.add_outer(slopes, slopes)
   add_scaled(edit @pull, miss, slopes)
 }
 
-fn Block.standard_errors(self, noise: F64) -> Parameters? {
+fn Block.standard_errors<n>(self, noise: F64) -> [F64; n]? {
   factor = try @products.cholesky()
-  units = Matrix<6>.identity().rows
-  var errors = [0.0; 6]
-  for i in 0..6 { errors[i] = noise * factor.solve(units[i])[i].sqrt() }
+  units = Matrix<n>.identity().rows
+  var errors = [0.0; n]
+  for i in 0..n { errors[i] = noise * factor.solve(units[i])[i].sqrt() }
   errors
 }
 
-fn Block.damped(self, damping: F64) -> Block {
+fn Block.damped<n>(self, damping: F64) -> Block<n> {
   var block = self
-  for i in 0..6 { block.products.rows[i][i] *= 1.0 + damping }
+  for i in 0..n { block.products.rows[i][i] *= 1.0 + damping }
   block
 }
 
 // `coupling` has a row for each of the lens's parameters, and a column for each of the pose's.
-data ViewEquations { pose: Block = Block {}, coupling: Matrix<6> = Matrix<6>.zero() }
-pub type Equations { lens: Block, views: List<ViewEquations> }
+data ViewEquations<n> { pose: Block<6>, coupling: [PoseParameters; n] }
 
-pub fn Equations.of<M: Model>(model: M, views: [View]) -> Equations {
-  var equations = Equations { lens: Block {}, views: [] }
+// The equations of every pose, and of the lens's first n parameters.
+data Equations<n> { lens: Block<n>, views: List<ViewEquations<n>> }
+
+fn Equations.of<n, M: Model>(model: M, views: [View]) -> Equations<n> {
+  var equations = Equations<n> { lens: Block<n>.zero(), views: [] }
   for at, view in views {
-    var own = ViewEquations {}
+    var own = ViewEquations<n> { pose: Block<6>.zero(), coupling: [[0.0; 6]; n] }
     for corner in view.corners {
       for coordinate in model.linearize(at, corner) {
-        equations.lens.add(coordinate.by_lens, coordinate.miss)
+        by_lens: [F64; n] = resized(coordinate.by_lens)
+        equations.lens.add(by_lens, coordinate.miss)
         own.pose.add(coordinate.by_pose, coordinate.miss)
-        own.coupling.add_outer(coordinate.by_lens, coordinate.by_pose)
+        for i in 0..n {
+          add_scaled(edit own.coupling[i], by_lens[i], coordinate.by_pose)
+        }
       }
     }
 
@@ -98,30 +116,44 @@ pub fn Equations.of<M: Model>(model: M, views: [View]) -> Equations {
   equations
 }
 
-// These two return standard errors, or none if some parameter is left free. A pose's suppose that
-// the lens is right.
-pub fn Equations.lens_errors(self, noise: F64) -> Parameters? {
-  (try @eliminate_poses(damping: 0.0)).lens.standard_errors(noise)
+// These two return standard errors, or none if some parameter is left free. One that isn't fitted
+// has 0, and a pose's suppose that the lens is right.
+pub fn lens_errors<M: Model>(
+  model: M,
+  views: [View],
+  distortion: Distortion,
+  noise: F64,
+) -> LensParameters? {
+  match distortion {
+    :radial => Equations<6>.of(model, views).lens_errors(noise)
+    :full => Equations<9>.of(model, views).lens_errors(noise)
+  }
 }
 
-pub fn Equations.pose_errors(self, at: Int, noise: F64) -> Parameters? {
-  @views[at].pose.standard_errors(noise)
+pub fn pose_errors<M: Model>(model: M, view: View, noise: F64) -> PoseParameters? {
+  Equations<0>.of(model, [view]).views[0].pose.standard_errors(noise)
+}
+
+fn Equations.lens_errors<n>(self, noise: F64) -> LensParameters? {
+  resized<n, 9>(try (try @eliminate_poses(damping: 0.0)).lens.standard_errors(noise))
 }
 
 // A pose's step is `alone`, less `response[i]` for each unit of the step in lens parameter i.
-data PoseSolution { alone: Parameters, response: [Parameters; 6] }
-data Reduced { lens: Block, poses: List<PoseSolution> }
+data PoseSolution<n> { alone: PoseParameters, response: [PoseParameters; n] }
+data Reduced<n> { lens: Block<n>, poses: List<PoseSolution<n>> }
 
-fn Equations.eliminate_poses(self, damping: F64) -> Reduced? {
-  var lens = @lens.damped(damping), poses = List<PoseSolution>()
+fn Equations.eliminate_poses<n>(self, damping: F64) -> Reduced<n>? {
+  var lens = @lens.damped(damping), poses = List<PoseSolution<n>>()
   for view in @views {
     factor = try view.pose.damped(damping).products.cholesky()
     alone = factor.solve(view.pose.pull)
-    var response = [[0.0; 6]; 6]
-    for i in 0..6 { response[i] = factor.solve(view.coupling.rows[i]) }
-    add_scaled(edit lens.pull, -1.0, view.coupling.apply(alone))
-    for i in 0..6 {
-      add_scaled(edit lens.products.rows[i], -1.0, view.coupling.apply(response[i]))
+    var response = [[0.0; 6]; n]
+    for i in 0..n {
+      response[i] = factor.solve(view.coupling[i])
+      lens.pull[i] -= dot(view.coupling[i], alone)
+      for j in 0..n {
+        lens.products.rows[i][j] -= dot(view.coupling[j], response[i])
+      }
     }
 
     poses.push(PoseSolution { alone, response })
@@ -130,18 +162,14 @@ fn Equations.eliminate_poses(self, damping: F64) -> Reduced? {
   Reduced { lens, poses }
 }
 
-fn Equations.solve(self, damping: F64, freedom: Freedom) -> Step? {
+fn Equations.solve<n>(self, damping: F64) -> Step? {
   reduced = try @eliminate_poses(damping)
-  lens = match freedom {
-    :lens_and_poses => (try reduced.lens.products.cholesky()).solve(reduced.lens.pull)
-    :poses_only => [0.0; 6]
-  }
-
+  lens = (try reduced.lens.products.cholesky()).solve(reduced.lens.pull)
   poses = reduced.poses.map(solution => {
     var pose = copy solution.alone
-    for i in 0..6 { add_scaled(edit pose, -lens[i], solution.response[i]) }
+    for i in 0..n { add_scaled(edit pose, -lens[i], solution.response[i]) }
     pose
   })
 
-  Step { lens, poses }
+  Step { lens: resized(lens), poses }
 }

@@ -16,6 +16,13 @@ pub fn add_scaled<n>(edit a: [F64; n], factor: F64, b: [F64; n]) {
   for i in 0..n { a[i] += factor * b[i] }
 }
 
+// Returns the first m items of `a`, with zeros for any that it lacks.
+pub fn resized<n, m>(a: [F64; n]) -> [F64; m] {
+  var items = [0.0; m]
+  for i in 0..min(n, m) { items[i] = a[i] }
+  items
+}
+
 pub fn Matrix.zero<n>() -> Matrix<n> { Matrix { rows: [[0.0; n]; n] } }
 
 pub fn Matrix.identity<n>() -> Matrix<n> {

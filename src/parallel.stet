@@ -6,7 +6,7 @@ import vectors { vec2 }
 import ./camera { Coordinate, Lens, Vec3 }
 import ./frame { Frame, Point }
 import ./homography { Homography }
-import ./least_squares { Linearized, Model, Parameters, Step }
+import ./least_squares { Linearized, Model, PoseParameters, Step }
 import ./screening { Usable }
 import ./views { Corner, View }
 
@@ -19,7 +19,7 @@ pub fn fits_within(error: F64, lens: Lens, usable: [Usable], frame: Frame) -> Bo
     boards = usable.filter_map(each => Board.of(each.homography, first))
     if boards.size < views.size { return false }
     start = Scene.of(first, vec2(0.0, 0.0), boards, views) else return false
-    least_squares.improve(start, views, :lens_and_poses).squared_error <= squared_error
+    least_squares.improve(start, views, :lens_and_poses(:radial)).squared_error <= squared_error
   })
 }
 
@@ -48,7 +48,7 @@ fn Board.place(self, corner: Corner, slope: Point) -> Vec3 {
   Vec3.of(on_plane, 1.0 + slope.dot(on_plane))
 }
 
-fn Board.moved(self, by: Parameters) -> Board {
+fn Board.moved(self, by: PoseParameters) -> Board {
   Board {
     pivot: @pivot,
     at: @at + vec2(by[0], by[1]),
@@ -85,9 +85,9 @@ Scene is Model {
   }
 
   fn moved(self, step: Step, views: [View]) -> Scene? {
-    [slope_x, slope_y, cx, cy, k1, k2] = step.lens
+    [slope_x, slope_y, cx, cy, k1, k2, k3, p1, p2] = step.lens
     boards = List.filled_by(@boards.size, at => @boards[at].moved(step.poses[at]))
-    lens = @lens.moved([0.0, 0.0, cx, cy, k1, k2])
+    lens = @lens.moved([0.0, 0.0, cx, cy, k1, k2, k3, p1, p2])
     Scene.of(lens, @slope + vec2(slope_x, slope_y), boards, views)
   }
 }
@@ -100,13 +100,13 @@ fn Scene.linearized(
   point: Vec3,
   offset: Point,
 ) -> Linearized {
-  [_, _, cx, cy, k1, k2] = projected.by_lens
+  [_, _, cx, cy, k1, k2, k3, p1, p2] = projected.by_lens
   by_slope = point.xy() * projected.by_point.z
   by_place = projected.by_point.xy() + @slope * projected.by_point.z
   (by_across, by_down) = (by_place * offset.x, by_place * offset.y)
   Linearized {
     miss: seen - projected.value,
-    by_lens: [by_slope.x, by_slope.y, cx, cy, k1, k2],
+    by_lens: [by_slope.x, by_slope.y, cx, cy, k1, k2, k3, p1, p2],
     by_pose: [by_place.x, by_place.y, by_across.x, by_across.y, by_down.x, by_down.y],
   }
 }

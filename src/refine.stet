@@ -1,9 +1,9 @@
-// Refines the lens, its distortion and every view's pose together. The lens's parameters are fx,
-// fy, cx, cy, k1 and k2, and a pose's are a rotation vector and a move.
+// Refines the lens, its distortion and every view's pose together. The lens's parameters are
+// its fields, and a pose's are a rotation vector and a move.
 import vectors { vec3 }
 import extra/space
-import ./camera { Coordinate, Lens, Pose, Vec3 }
-import ./least_squares { Equations, Freedom, Linearized, Model, Parameters, Step }
+import ./camera { Coordinate, Distortion, Lens, Pose, Vec3 }
+import ./least_squares { Freedom, Linearized, Model, PoseParameters, Step }
 import ./views { Corner, View }
 
 // `poses` has one pose for each view. `squared_error` is in square pixels, summed over all corners.
@@ -49,21 +49,21 @@ Fit is Model {
   }
 }
 
-pub fn improve(take start: Fit, views: [View], freedom: Freedom = :lens_and_poses) -> Fit {
+pub fn improve(take start: Fit, views: [View], freedom: Freedom) -> Fit {
   least_squares.improve(start, views, freedom)
 }
 
 // Returns each lens parameter's standard error, if the corners' coordinates have independent errors
 // whose standard deviation is `noise`. Returns none if the views leave some parameter free.
-pub fn standard_errors(fit: Fit, views: [View], noise: F64) -> Lens? {
-  [fx, fy, cx, cy, k1, k2] = try Equations.of(fit, views).lens_errors(noise)
-  Lens { fx, fy, cx, cy, k1, k2 }
+pub fn standard_errors(fit: Fit, views: [View], distortion: Distortion, noise: F64) -> Lens? {
+  [fx, fy, cx, cy, k1, k2, k3, p1, p2] =
+    try least_squares.lens_errors(fit, views, distortion, noise)
+  Lens { fx, fy, cx, cy, k1, k2, k3, p1, p2 }
 }
 
 // Returns the standard error of a pose's rotation, in radians, supposing that the lens is right.
 pub fn turn_error(lens: Lens, pose: Pose, view: View, noise: F64) -> F64? {
-  equations = Equations.of(try Fit.of(lens, [pose], [view]), [view])
-  errors = try equations.pose_errors(0, noise)
+  errors = try least_squares.pose_errors(try Fit.of(lens, [pose], [view]), view, noise)
   vec3(errors[0], errors[1], errors[2]).length()
 }
 
@@ -77,7 +77,7 @@ fn linearized(projected: Coordinate, seen: F64, arm: Vec3) -> Linearized {
   }
 }
 
-fn moved_pose(pose: Pose, by: Parameters) -> Pose? {
+fn moved_pose(pose: Pose, by: PoseParameters) -> Pose? {
   turn = space.Quat.from_rotation_vector(vec3(by[0], by[1], by[2])).times(pose.turn)
   Pose { turn: try turn.normalize(), pivot: pose.pivot, at: pose.at + vec3(by[3], by[4], by[5]) }
 }

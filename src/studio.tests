@@ -13,10 +13,16 @@ pub data Optics {
   cy: F64 = 352.0,
   k1: F64 = -0.25,
   k2: F64 = 0.08,
+  k3: F64 = 0.0,
+  p1: F64 = 0.0,
+  p2: F64 = 0.0,
   noise: F64 = 0.0,  // This is the standard deviation of each coordinate, in pixels.
 }
 
 pub const pinhole = Optics { k1: 0.0, k2: 0.0 }
+
+// It takes all five distortion terms to describe this lens.
+pub const decentered = Optics { k1: -0.27, k2: 0.11, k3: -0.02, p1: 0.006, p2: -0.004 }
 
 // How a board of 9 by 6 corners is held. Angles are in degrees.
 pub data Shot {
@@ -48,10 +54,12 @@ pub fn Optics.photograph(self, shot: Shot, name: Str = "view", seed: Int = 0) ->
       u = (x + distance * (shot.aim.0 - @cx) / @fx) / (z + distance)
       v = (y + distance * (shot.aim.1 - @cy) / @fy) / (z + distance)
       r2 = u * u + v * v
-      bend = 1.0 + @k1 * r2 + @k2 * r2 * r2
+      bend = 1.0 + @k1 * r2 + @k2 * r2 * r2 + @k3 * r2 * r2 * r2
+      shift_x = 2.0 * @p1 * u * v + @p2 * (r2 + 2.0 * u * u)
+      shift_y = @p1 * (r2 + 2.0 * v * v) + 2.0 * @p2 * u * v
       seen = vec2(
-        @cx + @fx * u * bend + @noise * rng.normal(),
-        @cy + @fy * v * bend + @noise * rng.normal(),
+        @cx + @fx * u * bend + @fx * shift_x + @noise * rng.normal(),
+        @cy + @fy * v * bend + @fy * shift_y + @noise * rng.normal(),
       )
       if hd.contains(seen) {
         corners.push(Corner { column: u16(column), row: u16(row), seen })

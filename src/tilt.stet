@@ -16,7 +16,7 @@ pub fn settle(take start: Fit, views: [View]) -> Fit {
     poses = List.filled_by(views.size, at => better_pose(fit.lens, fit.poses[at], views[at]))
     next = Fit.of(fit.lens, poses, views) else break
     if not next.is_clearly_better(fit) { break }
-    fit = refine.improve(next, views)
+    fit = refine.improve(next, views, :lens_and_poses(:radial))
   }
 
   fit
