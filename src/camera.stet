@@ -11,6 +11,11 @@ pub type Vec3 = vectors.Vec3<F64>
 // This is one for each bit of an F64's precision.
 const bisections = 53
 
+// The tangential terms can turn a lens back short of its fold, so the search for a pixel's
+// direction goes out in this many equal angles. It may miss a pixel that's some 0.01 px from being
+// out of reach.
+const search_steps = 1024
+
 // Which terms are fitted. `parameters` counts a lens's fields from the first, and the rest stay 0.
 pub table Distortion | parameters: u8 {
   radial             | 6
@@ -123,10 +128,40 @@ pub fn Lens.moved(self, by: [F64; 9]) -> Lens {
 // Distortion is a polynomial, which may turn back toward the principal point. Returns the true
 // radius at which it first does.
 fn Lens.fold_radius(self) -> F64? {
-  // The distorted radius stops growing at the first positive root of 1 + 3 k1 s + 5 k2 s², where s
-  // is the square of the true radius. With no real root, the divisor is NaN.
+  if @k3 != 0.0 { return @cubic_fold()?.sqrt() }
+
+  // Without k3, `growth` is a quadratic. With no real root, the divisor is NaN.
   divisor = (9.0 * @k1 * @k1 - 20.0 * @k2).sqrt() - 3.0 * @k1
   if divisor > 0.0 { (2.0 / divisor).sqrt() } else { none }
+}
+
+// Returns how fast the distorted radius grows with the true one, whose square is s.
+fn Lens.growth(self, s: F64) -> F64 { 1.0 + s * (3.0 * @k1 + s * (5.0 * @k2 + s * 7.0 * @k3)) }
+
+// Returns the first positive root of `growth`.
+fn Lens.cubic_fold(self) -> F64? {
+  // A cubic has at most one dip. Each form of its position loses digits where the other doesn't.
+  root = (25.0 * @k2 * @k2 - 63.0 * @k1 * @k3).sqrt()
+  dip = if @k2 > 0.0 { -3.0 * @k1 / (5.0 * @k2 + root) } else { (root - 5.0 * @k2) / (21.0 * @k3) }
+  dips_to_zero = dip > 0.0 and @growth(dip) <= 0.0
+  if not dips_to_zero and @k3 > 0.0 { return none }
+
+  // It crosses 0 just once before `end`, which may be too far out to bisect from.
+  end = if dips_to_zero { dip } else { F64.infinity() }
+  var beyond = min(1.0, end)
+  while @growth(beyond) > 0.0 { beyond = min(2.0 * beyond, end) }
+  bisect(0.0, beyond, s => @growth(s) > 0.0)
+}
+
+// Returns the place between these two where `is_short` stops being true.
+fn bisect(from: F64, to: F64, is_short: fn(F64) -> Bool) -> F64 {
+  var low = from, high = to
+  for _ in 0..bisections {
+    middle = (low + high) / 2.0
+    if is_short(middle) { low = middle } else { high = middle }
+  }
+
+  low
 }
 
 fn Lens.distorted_radius(self, radius: F64) -> F64 { radius * @distortion(radius * radius) }
@@ -134,26 +169,52 @@ fn Lens.distorted_radius(self, radius: F64) -> F64 { radius * @distortion(radius
 fn Lens.seen_radius(self, point: Point) -> F64 { @unproject(Vec3.of(point, 1.0)).xy().length() }
 
 // Beyond the fold, there's no telling which ray a pixel belongs to.
-pub fn Lens.can_undistort(self, point: Point) -> Bool {
-  fold = @fold_radius() else return true
-  @seen_radius(point) < @distorted_radius(fold)
-}
+pub fn Lens.can_undistort(self, point: Point) -> Bool { @undistort(point) is not none }
 
 // Returns where a point would appear if the lens had no distortion, or none if it's beyond the
-// fold.
+// fold, or no direction lands on it.
 pub fn Lens.undistort(self, point: Point) -> Point? {
-  if not @can_undistort(point) { return none }
+  (seen, fold) = (@seen_radius(point), @fold_radius())
+  if fold is some(radius) and not (seen < @distorted_radius(radius)) { return none }
 
-  // Short of any fold, distortion leaves at least 4/9 of a radius.
-  seen = @seen_radius(point)
-  var low = 0.0, high = min(seen * 9.0 / 4.0, @fold_radius() else F64.infinity())
-  for _ in 0..bisections {
-    middle = (low + high) / 2.0
-    if @distorted_radius(middle) < seen { low = middle } else { high = middle }
+  (center, limit) = (vec2(@cx, @cy), fold else F64.infinity())
+  if @k3 != 0.0 or @p1 != 0.0 or @p2 != 0.0 {
+    return center + (try @search_outward(point, limit)).times(vec2(@fx, @fy))
   }
 
-  center = vec2(@cx, @cy)
-  center + (point - center) / @distortion(low * low)
+  // Short of any fold, k1 and k2 leave at least 4/9 of a radius.
+  radius = bisect(0.0, min(seen * 9.0 / 4.0, limit), r => @distorted_radius(r) < seen)
+  center + (point - center) / @distortion(radius * radius)
+}
+
+// Returns the (u, v) nearest the axis that lands on this point, if its radius is within `limit`.
+fn Lens.search_outward(self, point: Point, limit: F64) -> Point? {
+  // All the distortion but r²·P is along the direction's own line. So each radius has just one
+  // candidate, and it's only a question of whether that reaches far enough.
+  target = @unproject(Vec3.of(point, 1.0)).xy()
+  var inner = 0.0
+  for step in 1..=search_steps {
+    outer = (limit.atan() * (F64(step) / F64(search_steps))).tan()
+    if @shortfall(target, outer) <= 0.0 {
+      radius = bisect(inner, outer, r => @shortfall(target, r) > 0.0)
+      return @aim(target, radius).normalize_or_zero() * radius
+    }
+
+    inner = outer
+  }
+
+  none
+}
+
+// Only a direction along this line can land on the target from this radius.
+fn Lens.aim(self, target: Point, radius: F64) -> Point {
+  target - @decentering() * (radius * radius)
+}
+
+fn Lens.shortfall(self, target: Point, radius: F64) -> F64 {
+  aim = @aim(target, radius)
+  tangential = 2.0 * radius * radius * @decentering().dot(aim.normalize_or_zero())
+  aim.length() - @distorted_radius(radius) - tangential
 }
 
 // Returns the mapping that these corners would have if the lens had no distortion.

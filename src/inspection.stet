@@ -114,7 +114,8 @@ pub fn inspect(views: [View], standard: Standard) -> Inspection {
   Inspection { screened, outcome, used, unused, empty_cells, folded_cells, retakes }
 }
 
-// What the lens can undistort is an ellipse, so it has the whole cell if it has the cell's corners.
+// What the lens can undistort is an ellipse, or nearly so with tangential terms. So it has the
+// whole cell if it has the cell's corners.
 fn folds_in(lens: Lens, cell: Cell, standard: Standard) -> Bool {
   standard.grid.area(cell, standard.frame).corners().any(point => not lens.can_undistort(point))
 }
