@@ -1,7 +1,7 @@
 // Turns the usable views into a calibration, or says why they can't give one.
 import math
 import vectors { vec2 }
-import ./camera { Lens, Pose, Vec3 }
+import ./camera { Distortion, Lens, Pose, Vec3 }
 import ./frame { Frame }
 import ./misfits
 import ./parallel
@@ -103,20 +103,25 @@ spec fn is_sound(outcome: Outcome, max_error: F64) -> Bool {
 }
 
 // Returns a calibration from all the views, provided that the ones that fit well give one too.
-pub fn calibrate(usable: [Usable], frame: Frame, max_error: F64) -> Outcome {
+pub fn calibrate(
+  usable: [Usable],
+  frame: Frame,
+  distortion: Distortion,
+  max_error: F64,
+) -> Outcome {
   claim (result is :refused(:too_few_views, _)) == (usable.size < 3)
   claim if result is :calibrated(found) { is_believable(found, usable, frame) }
 
   // The second direction never comes from a misfit, or from a fit that one has bent.
   claim if result is :calibrated(_) {
-    any fit_and_judge(kept, _) returned outcome {
-      is_among(kept, usable) and is_sound(outcome, max_error)
+    any fit_and_judge(kept, _, terms) returned outcome {
+      is_among(kept, usable) and terms == distortion and is_sound(outcome, max_error)
     }
   }
 
   if usable.size < min_views { return :refused(:too_few_views, []) }
 
-  outcome = fit_and_judge(usable, frame)
+  outcome = fit_and_judge(usable, frame, distortion)
   :calibrated(found) = outcome else return outcome
 
   // The misfits have bent the lens, so it takes a fresh fit to judge the rest. That may show up
@@ -124,19 +129,19 @@ pub fn calibrate(usable: [Usable], frame: Frame, max_error: F64) -> Outcome {
   var kept = copy usable, latest = outcome, left_out = List<Text>()
   loop {
     invariant is_among(kept, usable)
-    invariant any fit_and_judge(views, _) returned judged {
-      identical(views, kept) and identical(judged, latest)
+    invariant any fit_and_judge(views, _, terms) returned judged {
+      identical(views, kept) and terms == distortion and identical(judged, latest)
     }
 
     fitted = latest.fitted_views()
     worst = misfits.worst(fitted, max_error)
     if worst.is_empty() {
       :calibrated(sound) = latest else break
-      if may_rest_on_stretched_view(sound.lens, kept, frame) {
+      if may_rest_on_stretched_view(sound.lens, kept, frame, distortion) {
         return :refused(:undetermined, found.views)
       }
 
-      if parallel.fits_within(parallel_margin * sound.error, sound.lens, kept, frame) {
+      if parallel.fits_within(parallel_margin * sound.error, sound.lens, kept, frame, distortion) {
         return :refused(:undetermined, found.views)
       }
 
@@ -149,31 +154,32 @@ pub fn calibrate(usable: [Usable], frame: Frame, max_error: F64) -> Outcome {
 
     // It takes two views to have two directions.
     if kept.size < 2 { break }
-    latest = fit_and_judge(kept, frame)
+    latest = fit_and_judge(kept, frame, distortion)
   }
 
   :refused(:rests_on_misfits(left_out), found.views)
 }
 
 // Fits all of these views, and refuses them if they face the same way or don't determine the lens.
-fn fit_and_judge(usable: [Usable], frame: Frame) -> Outcome {
+fn fit_and_judge(usable: [Usable], frame: Frame, distortion: Distortion) -> Outcome {
   claim result is not :refused(:too_few_views, _)
   claim if result is :calibrated(found) { is_believable(found, usable, frame) }
 
   views = usable.map(each => each.view)
-  (first, fit) = best_fit(usable, views, frame) else return :refused(:undetermined, [])
+  (first, fit) = best_fit(usable, views, frame, distortion) else return :refused(:undetermined, [])
   fitted = List.filled_by(views.size, at => measure(views[at], fit.lens, fit.poses[at]))
   if all_face_same_way(fitted) { return :refused(:same_way, fitted) }
 
   // A principal point outside the picture is a sign that the fit has bent the lens to suit noise.
   if not frame.contains(vec2(fit.lens.cx, fit.lens.cy)) { return :refused(:undetermined, fitted) }
 
-  // Each corner gives two numbers. The lens uses up six of them, and so does each pose.
+  // Each corner gives two numbers. Each of the lens's parameters uses up one, and each pose six.
   corners = views.sum(view => view.corners.size)
-  noise = max((fit.squared_error / F64(2 * corners - 6 - 6 * views.size)).sqrt(), min_noise)
+  spare = 2 * corners - Int(distortion.parameters) - 6 * views.size
+  noise = max((fit.squared_error / F64(spare)).sqrt(), min_noise)
   if not tilt.surely_differs(fit, views, noise) { return :refused(:undetermined, fitted) }
-  standard_errors =
-    refine.standard_errors(fit, views, :radial, noise) else return :refused(:undetermined, fitted)
+  standard_errors = refine.standard_errors(fit, views, distortion, noise)
+    else return :refused(:undetermined, fitted)
 
   error = (fit.squared_error / F64(corners)).sqrt()
   calibration = Calibration { first, lens: fit.lens, standard_errors, error, views: fitted }
@@ -194,7 +200,12 @@ fn all_face_same_way(views: [FittedView]) -> Bool {
 // Two directions only just determine a lens. So if one view alone gives the second, the fit can
 // take its stretched numbering for a tilt, with little error. The sign is pixels that aren't
 // square.
-fn may_rest_on_stretched_view(lens: Lens, usable: [Usable], frame: Frame) -> Bool {
+fn may_rest_on_stretched_view(
+  lens: Lens,
+  usable: [Usable],
+  frame: Frame,
+  distortion: Distortion,
+) -> Bool {
   if max(lens.fx, lens.fy) <= max_aspect * min(lens.fx, lens.fy) { return false }
 
   // Leaving out every third view tries the rest without each one, in just three fits.
@@ -204,7 +215,7 @@ fn may_rest_on_stretched_view(lens: Lens, usable: [Usable], frame: Frame) -> Boo
       if at % 3 != skipped { rest.push(each) }
     }
 
-    if rest.size < 2 or fit_and_judge(rest, frame) is :refused(_, _) { return true }
+    if rest.size < 2 or fit_and_judge(rest, frame, distortion) is :refused(_, _) { return true }
   }
 
   false
@@ -229,7 +240,12 @@ fn first_models(usable: [Usable], frame: Frame) -> List<FirstModel> {
 }
 
 // Refines each first model. A later one wins only if it ends up clearly better.
-fn best_fit(usable: [Usable], views: [View], frame: Frame) -> (FirstModel, Fit)? {
+fn best_fit(
+  usable: [Usable],
+  views: [View],
+  frame: Frame,
+  distortion: Distortion,
+) -> (FirstModel, Fit)? {
   var best: (FirstModel, Fit)? = none
   for first in first_models(usable, frame) {
     poses = views.filter_map(
@@ -237,7 +253,7 @@ fn best_fit(usable: [Usable], views: [View], frame: Frame) -> (FirstModel, Fit)?
     )
     if poses.size < views.size { continue }
     start = Fit.of(first.lens, poses, views) else continue
-    fit = tilt.settle(refine.improve(start, views, :lens_and_poses(:radial)), views)
+    fit = tilt.settle(refine.improve(start, views, :lens_and_poses(distortion)), views, distortion)
     if best is some((_, earlier)) and not fit.is_clearly_better(earlier) { continue }
     best = (first, fit)
   }

@@ -8,7 +8,9 @@ const six_with_doubled_rows: [u8] = embed "../test/doubled-rows-six.csv"
 // These are four good views, and two more that each have six corners of a distant board.
 const with_distant_scraps: [u8] = embed "../test/distant-scraps.csv"
 
-fn outcome(views: [View]) -> Outcome { calibrate(screening.screen(views, hd).usable, hd, 0.5) }
+fn outcome(views: [View], distortion: Distortion = :radial) -> Outcome {
+  calibrate(screening.screen(views, hd).usable, hd, distortion, 0.5)
+}
 
 // These run from a wide lens with strong barrel distortion to a long one with some pincushion.
 fn random_optics(edit rng: random.Rng) -> Optics {
@@ -35,8 +37,8 @@ fn random_shot(edit rng: random.Rng, yaw: F64, pitch: F64) -> Shot {
   }
 }
 
-fn calibrated(views: [View]) -> Calibration {
-  :calibrated(calibration) = outcome(views) else panic("the views were refused")
+fn calibrated(views: [View], distortion: Distortion = :radial) -> Calibration {
+  :calibrated(calibration) = outcome(views, distortion) else panic("the views were refused")
   calibration
 }
 
@@ -162,15 +164,15 @@ test "one bad view doesn't give parallel boards a second direction" {
 test "a bad view that stands out is caught, whatever the error limit" {
   (fault, seed) = each((Fault.skipped_row, 16), (:skipped_row, 24), (:two_skipped_rows, 69))
   usable = screening.screen(spoiled_parallel_views(fault, seed), hd).usable
-  expect fit_and_judge(usable, hd) is :calibrated(_)
-  expect calibrate(usable, hd, each(0.5, 100.0)) is :refused(:rests_on_misfits(names), _)
+  expect fit_and_judge(usable, hd, :radial) is :calibrated(_)
+  expect calibrate(usable, hd, :radial, each(0.5, 100.0)) is :refused(:rests_on_misfits(names), _)
     and names[0] == "v1"
 }
 
 test "a bad view is caught when the fit has shared its error among the others" {
   usable = screening.screen(spoiled_parallel_views(:doubled_rows, each(24, 25, 79, 100)), hd).usable
-  expect fit_and_judge(usable, hd) is :calibrated(_)
-  expect calibrate(usable, hd, 0.5) is :refused(:rests_on_misfits(_), _)
+  expect fit_and_judge(usable, hd, :radial) is :calibrated(_)
+  expect calibrate(usable, hd, :radial, 0.5) is :refused(:rests_on_misfits(_), _)
 }
 
 // A fit that stops short of the best takes each of these for a calibration.
@@ -196,8 +198,8 @@ test "a lens that the model only roughly describes is calibrated, if the error l
   }
 
   usable = screening.screen(views, hd).usable
-  expect calibrate(usable, hd, 0.5) is :refused(:rests_on_misfits(_), _)
-  expect calibrate(usable, hd, 1.5) is :calibrated(_)
+  expect calibrate(usable, hd, :radial, 0.5) is :refused(:rests_on_misfits(_), _)
+  expect calibrate(usable, hd, :radial, 1.5) is :calibrated(_)
 }
 
 test "the focal length is as doubtful as the worse of its two axes" {
@@ -253,9 +255,9 @@ test "a stretched view that fits well doesn't give parallel boards a second dire
   table = each(three_with_doubled_rows, six_with_doubled_rows)
   var usable = screening.screen(views.parse(table.utf8_lossy(), hd), hd).usable
   usable.swap(0, each(0..usable.size))
-  expect fit_and_judge(usable, hd) is :calibrated(found)
+  expect fit_and_judge(usable, hd, :radial) is :calibrated(found)
     and found.views.all(view => view.error < 0.5)
-  expect calibrate(usable, hd, 0.5) is :refused(:undetermined, _)
+  expect calibrate(usable, hd, :radial, 0.5) is :refused(:undetermined, _)
 }
 
 test "pixels that aren't square are believed only if no one view gives the second direction" {
@@ -274,8 +276,8 @@ test "pixels that aren't square are believed only if no one view gives the secon
 
 test "standard errors suppose at least a tenth of a pixel of noise" {
   session = Optics { noise: each(0.0, 0.08) }.session(good_shots)
-  (_, fit) =
-    best_fit(screening.screen(session, hd).usable, session, hd) else panic("good views have a fit")
+  (_, fit) = best_fit(screening.screen(session, hd).usable, session, hd, :radial)
+    else panic("good views have a fit")
   expect refine.standard_errors(fit, session, :radial, noise: 0.1)
     == calibrated(session).standard_errors
 }
@@ -319,7 +321,7 @@ fn expect_as_good_as_true_lens(exact: [View], noise: F64, edit rng: random.Rng) 
 
   screened = screening.screen(noisy, hd)
   used = screened.usable_views()
-  (_, fit) = best_fit(screened.usable, used, hd) else panic("good views have a fit")
+  (_, fit) = best_fit(screened.usable, used, hd, :radial) else panic("good views have a fit")
   expect used.size >= 3
   expect fit.squared_error <= math.sum_of(used, view => squared_noise.get(view.name) else 0.0)
 }
@@ -384,5 +386,82 @@ test "parallel boards give no calibration, however many are stretched or sheared
     }
   }
 
-  expect calibrate(screening.screen(views, hd).usable, hd, max_error: 20.0) is :refused(_, _)
+  expect calibrate(screening.screen(views, hd).usable, hd, :radial, max_error: 20.0)
+    is :refused(_, _)
+}
+
+fn random_decentered_optics(edit rng: random.Rng) -> Optics {
+  Optics {
+    ..random_optics(edit rng),
+    k3: between(edit rng, 0.0, 0.04),
+    p1: between(edit rng, -0.02, 0.02),
+    p2: between(edit rng, -0.02, 0.02),
+  }
+}
+
+test "with all the terms, a decentered lens is recovered to within its standard errors" {
+  seed = each(0..40)
+  var rng = random.new(seed)
+  optics = random_decentered_optics(edit rng)
+  shots = good_shots.map(shot => random_shot(edit rng, shot.yaw, shot.pitch))
+  Calibration { first, lens, standard_errors, error, .. } =
+    calibrated(optics.session(shots, seed), :full)
+  expect error <= 1.6 * optics.noise
+  expect (first.lens.k3, first.lens.p1, first.lens.p2) == (0.0, 0.0, 0.0)
+  expect lens.fx.is_near(optics.fx, 4.0 * standard_errors.fx)
+  expect lens.fy.is_near(optics.fy, 4.0 * standard_errors.fy)
+  expect lens.cx.is_near(optics.cx, 4.0 * standard_errors.cx)
+  expect lens.cy.is_near(optics.cy, 4.0 * standard_errors.cy)
+  expect lens.k1.is_near(optics.k1, 4.0 * standard_errors.k1)
+  expect lens.k2.is_near(optics.k2, 4.0 * standard_errors.k2)
+  expect lens.k3.is_near(optics.k3, 4.0 * standard_errors.k3)
+  expect lens.p1.is_near(optics.p1, 4.0 * standard_errors.p1)
+  expect lens.p2.is_near(optics.p2, 4.0 * standard_errors.p2)
+}
+
+test "with all the terms, the noise allows for nine values" {
+  session = Optics { ..studio.decentered, noise: 0.3 }.session(good_shots[..2])
+  usable = screening.screen(session, hd).usable
+  (_, fit) = best_fit(usable, session, hd, :full) else panic("good views have a fit")
+
+  // There are 108 corners, and two poses.
+  noise = (fit.squared_error / (216.0 - 9.0 - 12.0)).sqrt()
+  expect fit_and_judge(usable, hd, :full) is :calibrated(found)
+    and refine.standard_errors(fit, session, :full, noise) == found.standard_errors
+}
+
+test "with all the terms, the fits that leave out a misfit have them too" {
+  var views = Optics { ..studio.decentered, p1: 0.05, p2: 0.05 }.session(good_shots)
+  views[1].corners[20].seen.x += 8.0
+  expect calibrated(views, :full).views.map(view => view.error > 0.5)
+    == [false, true, false, false, false, false]
+}
+
+test "with all the terms, parallel boards give no calibration through a decentered lens" {
+  seed = each(0..40)
+  var rng = random.new(seed)
+  optics = random_decentered_optics(edit rng)
+  steepest = if seed % 2 == 0 { 0.0 } else { 35.0 }
+  (yaw, pitch) = (between(edit rng, -steepest, steepest), between(edit rng, -steepest, steepest))
+  shots = List.filled_by(rng.between(3, 8), _ => random_shot(edit rng, yaw, pitch))
+  expect outcome(optics.session(shots, seed), :full) is :refused(_, _)
+}
+
+// Returns parallel boards seen through a decentered lens, some of them by a rolling shutter.
+fn smeared_decentered_views(seed: Int) -> List<View> {
+  var rng = random.new(seed)
+  (yaw, pitch) = (between(edit rng, -25.0, 25.0), between(edit rng, -25.0, 25.0))
+  shots = List.filled_by(rng.between(3, 8), _ => random_shot(edit rng, yaw, pitch))
+  var views = random_decentered_optics(edit rng).session(shots, seed)
+  spoiled = rng.between(1, views.size)
+  for edit view in views[..spoiled] {
+    studio.smear(edit view, across: 0.03 * rng.normal(), down: 0.03 * rng.normal())
+  }
+
+  views
+}
+
+test "with all the terms, a rolling shutter doesn't turn parallel boards apart" {
+  usable = screening.screen(smeared_decentered_views(each(0..30)), hd).usable
+  expect calibrate(usable, hd, :full, max_error: 20.0) is :refused(_, _)
 }

@@ -1,6 +1,6 @@
 // Decides whether a camera passes, and what stands in its way.
 import ./calibration { FittedView, Outcome, is_believable, is_focal_within }
-import ./camera { Lens }
+import ./camera { Distortion, Lens }
 import ./coverage { Coverage, corners_in_cell }
 import ./frame { Frame }
 import ./grid { Cell, Grid }
@@ -12,7 +12,13 @@ pub const max_focal_doubt = 0.01
 
 // What a camera is held to. Every cell that isn't optional is required, and `max_error` applies to
 // each view.
-pub data Standard { frame: Frame, grid: Grid, optional: List<Cell>, max_error: F64 }
+pub data Standard {
+  frame: Frame,
+  grid: Grid,
+  optional: List<Cell>,
+  max_error: F64,
+  distortion: Distortion = :radial,
+}
 
 pub fn Standard.allows(self, view: FittedView) -> Bool { view.error <= @max_error }
 
@@ -50,9 +56,10 @@ pub fn inspect(views: [View], standard: Standard) -> Inspection {
     identical(given, views) and frame == standard.frame and identical(sorted, result.screened)
   }
 
-  claim any calibration.calibrate(usable, frame, max_error) returned judged {
+  claim any calibration.calibrate(usable, frame, distortion, max_error) returned judged {
     identical(usable, result.screened.usable)
       and frame == standard.frame
+      and distortion == standard.distortion
       and identical(max_error, standard.max_error)
       and identical(judged, result.outcome)
   }
@@ -103,7 +110,8 @@ pub fn inspect(views: [View], standard: Standard) -> Inspection {
   }
 
   screened = screening.screen(views, standard.frame)
-  outcome = calibration.calibrate(screened.usable, standard.frame, standard.max_error)
+  outcome =
+    calibration.calibrate(screened.usable, standard.frame, standard.distortion, standard.max_error)
   used = coverage.count(screened.usable_views(), standard.grid, standard.frame)
   unused = coverage.count(screened.unusable_views(), standard.grid, standard.frame)
   required = standard.grid.cells().filter(cell => not standard.optional.has(cell))

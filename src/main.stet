@@ -2,6 +2,7 @@
 import cli
 import io
 import system
+import ./camera { Distortion }
 import ./frame { Frame }
 import ./grid { Cell, Grid }
 import ./inspection { Standard }
@@ -17,6 +18,7 @@ data Options {
   grid: Grid = Grid { columns: 4, rows: 3 },  // the coverage cells
   optional: List<Cell>,                       // a cell that may be empty, such as A1
   max_error: ErrorLimit = 0.5,                // the most error that a view may have
+  distortion: Distortion = :radial,           // full also fits k3, p1 and p2
 }
   where grid.columns <= frame.width and grid.rows <= frame.height, "--grid is finer than the frame",
     optional.all(cell => grid.has(cell)), "an --optional cell is outside the grid"
@@ -28,7 +30,8 @@ Options is cli.Cli {
   frame as "--frame WIDTHxHEIGHT",
   grid as "--grid COLUMNSxROWS",
   optional as "--optional CELL",
-  max_error as "--max-error PIXELS"
+  max_error as "--max-error PIXELS",
+  distortion as "--distortion"
 }
 
 // The ways that a run can end without a report. Each one holds the message for the user.
@@ -57,6 +60,7 @@ spec fn is_asked_for(standard: Standard, options: Options) -> Bool {
     and standard.grid == options.grid
     and standard.optional == options.optional
     and standard.max_error == options.max_error
+    and standard.distortion == options.distortion
 }
 
 fn run(options: Options) -> u8 {
@@ -83,6 +87,7 @@ fn run(options: Options) -> u8 {
     grid: options.grid,
     optional: options.optional,
     max_error: options.max_error,
+    distortion: options.distortion,
   }
 
   inspected = inspection.inspect(read_views(options), standard)

@@ -34,6 +34,7 @@ test "a good camera passes, from a file or from standard input" with scenarios {
     expect run_command("--frame 1280x720 six.csv") == passed
     expect run_command("--frame 1280x720", input: six_views) == passed
     expect run_command("--frame 1280x720 -", input: six_views) == passed
+    expect run_command("--frame 1280x720 --distortion radial six.csv") == passed
   })
 }
 
@@ -127,6 +128,8 @@ test "options that make no sense are refused" with scenarios {
       == refused("an --optional cell is outside the grid (see --help)")
     expect run_command("--frame 640x480 --max-error 0")
       == refused("--max-error: must be above 0 (see --help)")
+    expect run_command("--frame 640x480 --distortion fisheye")
+      == refused("--distortion has to be one of radial, full (see --help)")
   })
 }
 

@@ -3,7 +3,7 @@
 // Parallel boards share a horizon however they're stretched, and tilted ones don't. This fit has as
 // many parameters as a calibration, so the two can be compared by their errors.
 import vectors { vec2 }
-import ./camera { Coordinate, Lens, Vec3 }
+import ./camera { Coordinate, Distortion, Lens, Vec3 }
 import ./frame { Frame, Point }
 import ./homography { Homography }
 import ./least_squares { Linearized, Model, PoseParameters, Step }
@@ -12,14 +12,20 @@ import ./views { Corner, View }
 
 // Whether parallel boards can miss the corners by at most `error` pixels (root mean square). The
 // calibration's `lens` may be badly bent, so this starts from a plain one too.
-pub fn fits_within(error: F64, lens: Lens, usable: [Usable], frame: Frame) -> Bool {
+pub fn fits_within(
+  error: F64,
+  lens: Lens,
+  usable: [Usable],
+  frame: Frame,
+  distortion: Distortion,
+) -> Bool {
   views = usable.map(each => each.view)
   squared_error = error * error * F64(views.sum(view => view.corners.size))
   [lens, Lens.plain(frame)].any(first => {
     boards = usable.filter_map(each => Board.of(each.homography, first))
     if boards.size < views.size { return false }
     start = Scene.of(first, vec2(0.0, 0.0), boards, views) else return false
-    least_squares.improve(start, views, :lens_and_poses(:radial)).squared_error <= squared_error
+    least_squares.improve(start, views, :lens_and_poses(distortion)).squared_error <= squared_error
   })
 }
 

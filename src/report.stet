@@ -3,14 +3,16 @@ import printf
 import unicode
 import ./advice
 import ./calibration { Calibration, FirstModel, FittedView }
-import ./camera { Lens }
+import ./camera { Distortion, Lens }
 import ./grid { Cell, Grid, column_name }
 import ./inspection { Inspection, Standard }
 
 pub fn render(inspection: Inspection, standard: Standard) -> Text {
   claim result.ends_with("\nPASS\n") == inspection.passes()
-  claim before lens_section(shown) {
-    inspection.outcome is :calibrated(found) and identical(shown, found)
+  claim before lens_section(shown, terms) {
+    inspection.outcome is :calibrated(found)
+      and identical(shown, found)
+      and terms == standard.distortion
   }
 
   claim any coverage_section(shown, held_to) returned section {
@@ -18,7 +20,10 @@ pub fn render(inspection: Inspection, standard: Standard) -> Text {
   }
 
   var text = ""
-  if inspection.outcome is :calibrated(found) { text += "{lens_section(found)}\n" }
+  if inspection.outcome is :calibrated(found) {
+    text += "{lens_section(found, standard.distortion)}\n"
+  }
+
   text += "{views_section(inspection, standard)}\n"
   map = coverage_section(inspection, standard)
   text += "{map}\n"
@@ -46,6 +51,9 @@ table Parameter | label: Str               | places: u8 {
   cy            | "principal point y (px)" | 2
   k1            | "radial distortion k1"   | 5
   k2            | "radial distortion k2"   | 5
+  k3            | "radial distortion k3"   | 5
+  p1            | "tangential p1"          | 5
+  p2            | "tangential p2"          | 5
 }
 
 fn Parameter.of_lens(self, lens: Lens) -> Text {
@@ -56,14 +64,17 @@ fn Parameter.of_lens(self, lens: Lens) -> Text {
     :cy => lens.cy
     :k1 => lens.k1
     :k2 => lens.k2
+    :k3 => lens.k3
+    :p1 => lens.p1
+    :p2 => lens.p2
   }
 
   value.to_fixed(@places)
 }
 
-fn lens_section(found: Calibration) -> Text {
+fn lens_section(found: Calibration, distortion: Distortion) -> Text {
   var rows: List<List<Text>> = [["Lens", "value", "std. error", first_heading(found.first)]]
-  for parameter in Parameter.all {
+  for parameter in Parameter.all[..distortion.parameters] {
     values =
       [found.lens, found.standard_errors, found.first.lens].map(lens => parameter.of_lens(lens))
     rows.push(["  {parameter.label}"] + values)

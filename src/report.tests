@@ -84,6 +84,16 @@ test "the first model is named for how it was found" {
     (:guess, "guessed"),
     (:wide_guess, "guessed, wide"),
   )
-  expect lens_section(Calibration { ..found, first: FirstModel { ..found.first, method } })
+  expect lens_section(Calibration { ..found, first: FirstModel { ..found.first, method } }, :radial)
     .contains("first model ({name})\n")
+}
+
+test "the full model's three terms come after k2" {
+  lines = report_on(studio.decentered.session(good_shots), Standard { ..usual, distortion: :full })
+    .lines()
+  expect lines[6].starts_with("  radial distortion k2     0.11000  ")
+  expect lines[7].starts_with("  radial distortion k3    -0.02000  ")
+  expect lines[8].starts_with("  tangential p1            0.00600  ")
+  expect lines[9].starts_with("  tangential p2           -0.00400  ")
+  expect lines[7..10].all(line => line.ends_with(" 0.00000"))
 }

@@ -1,6 +1,6 @@
 // Guards against misreading a board's tilt. A small board looks nearly the same at its mirrored
 // tilt, and noise hides a slight tilt altogether. Either can make parallel boards seem to differ.
-import ./camera { Lens, Pose, Vec3 }
+import ./camera { Distortion, Lens, Pose, Vec3 }
 import ./refine { Fit }
 import ./views { View }
 
@@ -10,13 +10,13 @@ const max_rounds = 4
 const sure = 5.0
 
 // Mirrors each pose that fits its view better that way, and refines the whole fit again.
-pub fn settle(take start: Fit, views: [View]) -> Fit {
+pub fn settle(take start: Fit, views: [View], distortion: Distortion) -> Fit {
   var fit = start
   for _ in 0..max_rounds {
     poses = List.filled_by(views.size, at => better_pose(fit.lens, fit.poses[at], views[at]))
     next = Fit.of(fit.lens, poses, views) else break
     if not next.is_clearly_better(fit) { break }
-    fit = refine.improve(next, views, :lens_and_poses(:radial))
+    fit = refine.improve(next, views, :lens_and_poses(distortion))
   }
 
   fit

@@ -18,11 +18,11 @@ fn misread(second: Shot, square: F64) -> (Fit, List<View>) {
 test "a mirrored pose is put right" {
   (fit, views) = misread(Shot { pitch: 30.0, aim: (900.0, 200.0) }, square: 20.0)
   expect fit.squared_error > 1.0
-  expect settle(fit, views).squared_error < 1e-12
+  expect settle(fit, views, :radial).squared_error < 1e-12
 }
 
 test "opposite tilts are told apart only if the board is near enough" {
   (square, is_sure) = each((50.0, true), (4.0, false))
   (fit, views) = misread(Shot { yaw: -25.0 }, square)
-  expect surely_differs(settle(fit, views), views, noise: 0.2) == is_sure
+  expect surely_differs(settle(fit, views, :radial), views, noise: 0.2) == is_sure
 }
