@@ -3,6 +3,7 @@ import math
 import vectors { vec2 }
 import ./camera { Distortion, Lens, Pose, Vec3 }
 import ./frame { Frame }
+import ./matrix { Matrix }
 import ./misfits
 import ./parallel
 import ./refine { Fit }
@@ -45,6 +46,7 @@ pub data Calibration {
   first: FirstModel,
   lens: Lens,
   standard_errors: Lens,
+  covariance: Matrix<9>,  // Its rows follow the lens's fields.
   error: F64,
   views: List<FittedView>,
 }
@@ -178,11 +180,20 @@ fn fit_and_judge(usable: [Usable], frame: Frame, distortion: Distortion) -> Outc
   spare = 2 * corners - Int(distortion.parameters) - 6 * views.size
   noise = max((fit.squared_error / F64(spare)).sqrt(), min_noise)
   if not tilt.surely_differs(fit, views, noise) { return :refused(:undetermined, fitted) }
-  standard_errors = refine.standard_errors(fit, views, distortion, noise)
-    else return :refused(:undetermined, fitted)
+  covariance =
+    refine.covariance(fit, views, distortion, noise) else return :refused(:undetermined, fitted)
 
+  standard_errors = refine.standard_errors(covariance)
   error = (fit.squared_error / F64(corners)).sqrt()
-  calibration = Calibration { first, lens: fit.lens, standard_errors, error, views: fitted }
+  calibration = Calibration {
+    first,
+    lens: fit.lens,
+    standard_errors,
+    covariance,
+    error,
+    views: fitted,
+  }
+
   if calibration.focal_doubt() <= max_focal_doubt {
     :calibrated(calibration)
   } else {

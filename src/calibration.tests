@@ -278,8 +278,8 @@ test "standard errors suppose at least a tenth of a pixel of noise" {
   session = Optics { noise: each(0.0, 0.08) }.session(good_shots)
   (_, fit) = best_fit(screening.screen(session, hd).usable, session, hd, :radial)
     else panic("good views have a fit")
-  expect refine.standard_errors(fit, session, :radial, noise: 0.1)
-    == calibrated(session).standard_errors
+  expect refine.covariance(fit, session, :radial, noise: 0.1) is some(covariance)
+    and refine.standard_errors(covariance) == calibrated(session).standard_errors
 }
 
 test "the fit has four starts, and Zhang's comes first" {
@@ -427,7 +427,7 @@ test "with all the terms, the noise allows for nine values" {
   // There are 108 corners, and two poses.
   noise = (fit.squared_error / (216.0 - 9.0 - 12.0)).sqrt()
   expect fit_and_judge(usable, hd, :full) is :calibrated(found)
-    and refine.standard_errors(fit, session, :full, noise) == found.standard_errors
+    and refine.covariance(fit, session, :full, noise) == found.covariance
 }
 
 test "with all the terms, the fits that leave out a misfit have them too" {

@@ -75,12 +75,16 @@ fn Block.add<n>(edit self, slopes: [F64; n], miss: F64) {
   add_scaled(edit @pull, miss, slopes)
 }
 
-fn Block.standard_errors<n>(self, noise: F64) -> [F64; n]? {
+// Has zeros for any of the m parameters beyond this block's own.
+fn Block.covariance<n, m>(self, noise: F64) -> Matrix<m>? {
   factor = try @products.cholesky()
   units = Matrix<n>.identity().rows
-  var errors = [0.0; n]
-  for i in 0..n { errors[i] = noise * factor.solve(units[i])[i].sqrt() }
-  errors
+  var covariance = Matrix<m>.zero()
+  for i in 0..n {
+    add_scaled(edit covariance.rows[i], noise * noise, resized<n, m>(factor.solve(units[i])))
+  }
+
+  covariance
 }
 
 fn Block.damped<n>(self, damping: F64) -> Block<n> {
@@ -116,26 +120,24 @@ fn Equations.of<n, M: Model>(model: M, views: [View]) -> Equations<n> {
   equations
 }
 
-// These two return standard errors, or none if some parameter is left free. One that isn't fitted
-// has 0, and a pose's suppose that the lens is right.
-pub fn lens_errors<M: Model>(
+// These two return none if some parameter is left free. One that isn't fitted has a variance of 0,
+// and a pose's covariance supposes that the lens is right.
+pub fn lens_covariance<M: Model>(
   model: M,
   views: [View],
   distortion: Distortion,
   noise: F64,
-) -> LensParameters? {
+) -> Matrix<9>? {
   match distortion {
-    :radial => Equations<6>.of(model, views).lens_errors(noise)
-    :full => Equations<9>.of(model, views).lens_errors(noise)
+    :radial =>
+      (try Equations<6>.of(model, views).eliminate_poses(damping: 0.0)).lens.covariance(noise)
+    :full =>
+      (try Equations<9>.of(model, views).eliminate_poses(damping: 0.0)).lens.covariance(noise)
   }
 }
 
-pub fn pose_errors<M: Model>(model: M, view: View, noise: F64) -> PoseParameters? {
-  Equations<0>.of(model, [view]).views[0].pose.standard_errors(noise)
-}
-
-fn Equations.lens_errors<n>(self, noise: F64) -> LensParameters? {
-  resized<n, 9>(try (try @eliminate_poses(damping: 0.0)).lens.standard_errors(noise))
+pub fn pose_covariance<M: Model>(model: M, view: View, noise: F64) -> Matrix<6>? {
+  Equations<0>.of(model, [view]).views[0].pose.covariance(noise)
 }
 
 // A pose's step is `alone`, less `response[i]` for each unit of the step in lens parameter i.

@@ -4,6 +4,7 @@ import vectors { vec3 }
 import extra/space
 import ./camera { Coordinate, Distortion, Lens, Pose, Vec3 }
 import ./least_squares { Freedom, Linearized, Model, PoseParameters, Step }
+import ./matrix { Matrix }
 import ./views { Corner, View }
 
 // `poses` has one pose for each view. `squared_error` is in square pixels, summed over all corners.
@@ -53,18 +54,23 @@ pub fn improve(take start: Fit, views: [View], freedom: Freedom) -> Fit {
   least_squares.improve(start, views, freedom)
 }
 
-// Returns each lens parameter's standard error, if the corners' coordinates have independent errors
-// whose standard deviation is `noise`. Returns none if the views leave some parameter free.
-pub fn standard_errors(fit: Fit, views: [View], distortion: Distortion, noise: F64) -> Lens? {
-  [fx, fy, cx, cy, k1, k2, k3, p1, p2] =
-    try least_squares.lens_errors(fit, views, distortion, noise)
+// Returns the covariance of the lens's parameters, if the corners' coordinates have independent
+// errors whose standard deviation is `noise`. Returns none if the views leave some parameter free.
+pub fn covariance(fit: Fit, views: [View], distortion: Distortion, noise: F64) -> Matrix<9>? {
+  least_squares.lens_covariance(fit, views, distortion, noise)
+}
+
+pub fn standard_errors(of_lens: Matrix<9>) -> Lens {
+  var errors = [0.0; 9]
+  for i in 0..9 { errors[i] = of_lens.rows[i][i].sqrt() }
+  [fx, fy, cx, cy, k1, k2, k3, p1, p2] = errors
   Lens { fx, fy, cx, cy, k1, k2, k3, p1, p2 }
 }
 
 // Returns the standard error of a pose's rotation, in radians, supposing that the lens is right.
 pub fn turn_error(lens: Lens, pose: Pose, view: View, noise: F64) -> F64? {
-  errors = try least_squares.pose_errors(try Fit.of(lens, [pose], [view]), view, noise)
-  vec3(errors[0], errors[1], errors[2]).length()
+  of_pose = try least_squares.pose_covariance(try Fit.of(lens, [pose], [view]), view, noise)
+  (of_pose.rows[0][0] + of_pose.rows[1][1] + of_pose.rows[2][2]).sqrt()
 }
 
 // `arm` runs from the pose's pivot to the point.

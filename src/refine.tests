@@ -67,7 +67,8 @@ test "the standard errors match the scatter of repeated sessions" {
   for seed in 0..sessions {
     views = Optics { ..optics, noise: 0.3 }.session(good_shots, seed)
     fit = improve(starting_fit(rough, views), views, :lens_and_poses(distortion))
-    errors = standard_errors(fit, views, distortion, 0.3) else panic("the views are enough")
+    errors =
+      standard_errors(covariance(fit, views, distortion, 0.3) else panic("the views are enough"))
     scores = [
       (fit.lens.fx - 1000.0) / errors.fx,
       (fit.lens.fy - 1004.0) / errors.fy,
