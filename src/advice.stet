@@ -20,7 +20,20 @@ pub fn needed_views(inspection: Inspection, standard: Standard) -> List<Text> {
     )
   }
 
+  for region, cells in by_region(uncertain_cells(inspection), standard.grid) {
+    steps.push(
+      "Add a view with corners farther out in the {region}, "
+        + "where the distortion is uncertain: {place(cells, standard)}."
+    )
+  }
+
   steps
+}
+
+// An empty cell has its own step. A bad view inflates the doubt, so retaking it may be enough.
+fn uncertain_cells(inspection: Inspection) -> List<Cell> {
+  if not inspection.retakes.is_empty() { return [] }
+  inspection.doubtful_cells.filter(cell => not inspection.empty_cells.has(cell))
 }
 
 fn retake(view: FittedView, standard: Standard) -> Text {

@@ -1,3 +1,4 @@
+import ./camera { Distortion }
 import ./studio { Optics, Shot, good_shots, hd }
 import ./views { View }
 
@@ -8,7 +9,9 @@ const usual = Standard {
   max_error: 0.5,
 }
 
-fn advice_for(views: [View]) -> List<Text> { needed_views(inspection.inspect(views, usual), usual) }
+fn advice_for(views: [View], standard: Standard = usual) -> List<Text> {
+  needed_views(inspection.inspect(views, standard), standard)
+}
 
 test "empty cells are grouped by where they are" {
   expect advice_for(Optics {}.session(good_shots[..3] + good_shots[4..5])) == [
@@ -62,8 +65,9 @@ test "there's advice exactly when the camera doesn't pass" {
     pitch: shot.pitch * steepness,
   })
 
-  inspected = inspection.inspect(optics.session(shots), usual)
-  expect needed_views(inspected, usual).is_empty() == inspected.passes()
+  standard = Standard { ..usual, distortion: each(Distortion.all) }
+  inspected = inspection.inspect(optics.session(shots), standard)
+  expect needed_views(inspected, standard).is_empty() == inspected.passes()
 }
 
 test "a retake names the corner that's out of place" {
@@ -87,4 +91,19 @@ test "a doubtful focal length is given with its limit" {
   [step] =
     advice_for(Optics { noise: 0.1 }.session(shots)) else panic("only the tilts are at fault")
   expect step.ends_with("The focal length is uncertain by 1.21%, over the limit of 1.00%.")
+}
+
+test "doubtful cells come last, without the empty ones, and wait for any retake" {
+  strict = Standard { ..usual, distortion: :full, max_doubt: 0.001 }
+  var views = Optics {}.session(good_shots[..5])
+  steps = advice_for(views, strict)
+  expect steps.size == 9 and steps[0].starts_with("Add a view with corners in the bottom right")
+  expect steps[1..].all(step => step.contains("is uncertain") and not step.contains("D3"))
+  expect steps[2]
+    == "Add a view with corners farther out in the top middle, "
+      + "where the distortion is uncertain: B1, C1 (x 320-959, y 0-239)."
+
+  views[1].corners[20].seen.x += 8.0
+  later = advice_for(views, strict)
+  expect later[0].starts_with("Retake v2") and not later.any(step => step.contains("is uncertain"))
 }

@@ -2,6 +2,7 @@
 import ./calibration { FittedView, Outcome, is_believable, is_focal_within }
 import ./camera { Distortion, Lens }
 import ./coverage { Coverage, corners_in_cell }
+import ./doubt
 import ./frame { Frame }
 import ./grid { Cell, Grid }
 import ./screening { Screened }
@@ -10,26 +11,34 @@ import ./views { View }
 // A camera passes only if its focal length's standard error is at most this share of it.
 pub const max_focal_doubt = 0.01
 
-// What a camera is held to. Every cell that isn't optional is required, and `max_error` applies to
-// each view.
+pub const default_max_doubt = 2.0
+
+// What a camera is held to. Every cell that isn't optional is required, `max_error` applies to
+// each view, and with the full model `max_doubt` applies to each required cell.
 pub data Standard {
   frame: Frame,
   grid: Grid,
   optional: List<Cell>,
   max_error: F64,
   distortion: Distortion = :radial,
+  max_doubt: F64 = default_max_doubt,
 }
 
 pub fn Standard.allows(self, view: FittedView) -> Bool { view.error <= @max_error }
 
+// How uncertain the distortion is in a cell.
+pub data Doubt { cell: Cell, pixels: F64 }
+
 pub data Inspection {
   screened: Screened,
   outcome: Outcome,
-  used: Coverage,             // This counts the usable views' corners, which alone can fill a cell.
-  unused: Coverage,           // This counts the rest.
-  empty_cells: List<Cell>,    // These are required, and have no usable view's corner.
-  folded_cells: List<Cell>,   // These are required, and the lens model can't undistort all of them.
+  used: Coverage,  // This counts the usable views' corners, which alone can fill a cell.
+  unused: Coverage,  // This counts the rest.
+  empty_cells: List<Cell>,  // These are required, and have no usable view's corner.
+  folded_cells: List<Cell>,  // These are required, and the lens model can't undistort all of them.
   retakes: List<FittedView>,  // These are over the error limit.
+  doubts: List<Doubt>,  // With the full model, each required cell that isn't folded has one.
+  doubtful_cells: List<Cell>,  // These have a doubt that's over its limit.
 }
 
 pub fn Inspection.passes(self) -> Bool {
@@ -38,6 +47,7 @@ pub fn Inspection.passes(self) -> Bool {
     and @empty_cells.is_empty()
     and @folded_cells.is_empty()
     and @retakes.is_empty()
+    and @doubtful_cells.is_empty()
 }
 
 pub spec fn is_required(cell: Cell, standard: Standard) -> Bool {
@@ -94,18 +104,40 @@ pub fn inspect(views: [View], standard: Standard) -> Inspection {
       and every view in found.views { view.error <= standard.max_error }
   }
 
+  claim if result.passes() and standard.distortion == :full {
+    result.outcome is :calibrated(found) and every cell: Cell {
+      if is_required(cell, standard) {
+        every pixel in standard.grid.area(cell, standard.frame).corners() {
+          doubt.at_pixel(found, pixel) <= standard.max_doubt
+        }
+      }
+    }
+  }
+
   // This is all that a camera has to do to pass.
   claim result.passes()
     == (result.outcome is :calibrated(found)
       and is_focal_within(found, 0.01)
       and result.empty_cells.is_empty()
       and result.folded_cells.is_empty()
+      and result.doubtful_cells.is_empty()
       and every view in found.views { view.error <= standard.max_error })
 
   claim if result.outcome is :calibrated(found) {
     every cell: Cell {
       result.folded_cells.has(cell)
         == (is_required(cell, standard) and folds_in(found.lens, cell, standard))
+    }
+  }
+
+  claim if result.outcome is :calibrated(found) {
+    every cell: Cell {
+      result.doubtful_cells.has(cell)
+        == (standard.distortion == :full
+          and is_required(cell, standard)
+          and not folds_in(found.lens, cell, standard)
+          and not (doubt.in_area(found, standard.grid.area(cell, standard.frame))
+            <= standard.max_doubt))
     }
   }
 
@@ -119,7 +151,29 @@ pub fn inspect(views: [View], standard: Standard) -> Inspection {
   folded_cells =
     required.filter(cell => outcome is :calibrated(found) and folds_in(found.lens, cell, standard))
   retakes = outcome.fitted_views().filter(view => not standard.allows(view))
-  Inspection { screened, outcome, used, unused, empty_cells, folded_cells, retakes }
+  doubts = doubts_in(required.filter(cell => not folded_cells.has(cell)), outcome, standard)
+  doubtful_cells =
+    doubts.filter(each => not (each.pixels <= standard.max_doubt)).map(each => each.cell)
+  Inspection {
+    screened,
+    outcome,
+    used,
+    unused,
+    empty_cells,
+    folded_cells,
+    retakes,
+    doubts,
+    doubtful_cells,
+  }
+}
+
+fn doubts_in(cells: [Cell], outcome: Outcome, standard: Standard) -> List<Doubt> {
+  if standard.distortion != :full { return [] }
+  :calibrated(found) = outcome else return []
+  cells.map(cell => Doubt {
+    cell,
+    pixels: doubt.in_area(found, standard.grid.area(cell, standard.frame)),
+  })
 }
 
 // What the lens can undistort is an ellipse, or nearly so with tangential terms. So it has the

@@ -104,3 +104,43 @@ test "either focal length may be uncertain by 1%, and no more" {
   doubtful.standard_errors.fy = down * found.lens.fy
   expect Inspection { ..good, outcome: :calibrated(doubtful) }.passes() == passes
 }
+
+const full = Standard { ..usual, distortion: :full }
+
+// These are exact, and reach every cell, but stay 150 pixels from the frame's sides.
+fn short_of_the_sides() -> List<View> {
+  var views = studio.decentered.session(good_shots)
+  for edit view in views {
+    view.corners.retain(corner => 150.0 < corner.seen.x < 1130.0)
+  }
+
+  views
+}
+
+test "a doubtful cell fails a camera that has no error, unless it's optional" {
+  inspection = inspect(short_of_the_sides(), full)
+  expect inspection.outcome is :calibrated(found) and found.error < 1e-9
+  expect inspection.empty_cells == [] and inspection.folded_cells == []
+  expect inspection.doubtful_cells.has(bottom_right) and not inspection.passes()
+  expect inspect(short_of_the_sides(), Standard { ..full, optional: inspection.doubtful_cells })
+    .passes()
+  expect inspect(studio.decentered.session(good_shots), full).passes()
+}
+
+test "a doubt may reach its limit, and no more" {
+  views = short_of_the_sides()
+  worst = inspect(views, full).doubts.max_by(each => each.pixels) else panic("there are doubts")
+  expect inspect(views, Standard { ..full, max_doubt: worst.pixels }).passes()
+  expect inspect(views, Standard { ..full, max_doubt: worst.pixels - 1e-9 }).doubtful_cells
+    == [worst.cell]
+}
+
+test "an empty cell has a doubt, and a folded one or a radial fit has none" {
+  expect inspect(all_but_one_cell(), full).doubts.map(each => each.cell) == full.grid.cells()
+  expect inspect(all_but_one_cell(), usual).doubts == []
+
+  folded = inspect(Optics { k1: -0.3, k2: 0.0 }.session(good_shots), full)
+  expect folded.folded_cells.map(cell => "{cell}") == ["A1", "D1", "A3", "D3"]
+  expect folded.doubts.map(each => "{each.cell}")
+    == ["B1", "C1", "A2", "B2", "C2", "D2", "B3", "C3"]
+}

@@ -5,25 +5,29 @@ import system
 import ./camera { Distortion }
 import ./frame { Frame }
 import ./grid { Cell, Grid }
-import ./inspection { Standard }
+import ./inspection { Standard, default_max_doubt }
 import ./report
 import ./views
 
 // Measures a camera's lens from checkerboard corners, and says which extra views are needed.
 // FILE is a CSV table with the columns view, column, row, x and y. Without it, or with -, the table
 // is read from standard input. The exit code is 0 if the camera passes, and 1 if it doesn't.
+// Choose --distortion full for a decentered or strongly curved lens. It also fits k3, p1 and p2,
+// and needs corners near the frame's own corners.
 data Options {
   file: cli.FileOrDash?,
-  frame: Frame,                               // the size of the pictures, in pixels
+  frame: Frame,  // the size of the pictures, in pixels
   grid: Grid = Grid { columns: 4, rows: 3 },  // the coverage cells
-  optional: List<Cell>,                       // a cell that may be empty, such as A1
-  max_error: ErrorLimit = 0.5,                // the most error that a view may have
-  distortion: Distortion = :radial,           // full also fits k3, p1 and p2
+  optional: List<Cell>,  // a cell that may be empty, such as A1
+  max_error: PixelLimit = 0.5,  // the most error that a view may have
+  distortion: Distortion = :radial,  // the terms to fit
+  max_doubt: PixelLimit?,  // with full, the most doubt that a cell may have (2 by default)
 }
   where grid.columns <= frame.width and grid.rows <= frame.height, "--grid is finer than the frame",
-    optional.all(cell => grid.has(cell)), "an --optional cell is outside the grid"
+    optional.all(cell => grid.has(cell)), "an --optional cell is outside the grid",
+    max_doubt is none or distortion == :full, "--max-doubt needs --distortion full"
 
-type ErrorLimit = F64 where it > 0.0 and it.is_finite(), "must be above 0"
+type PixelLimit = F64 where it > 0.0 and it.is_finite(), "must be above 0"
 
 Options is cli.Cli {
   file as "FILE",
@@ -31,7 +35,8 @@ Options is cli.Cli {
   grid as "--grid COLUMNSxROWS",
   optional as "--optional CELL",
   max_error as "--max-error PIXELS",
-  distortion as "--distortion"
+  distortion as "--distortion",
+  max_doubt as "--max-doubt PIXELS"
 }
 
 // The ways that a run can end without a report. Each one holds the message for the user.
@@ -61,6 +66,7 @@ spec fn is_asked_for(standard: Standard, options: Options) -> Bool {
     and standard.optional == options.optional
     and standard.max_error == options.max_error
     and standard.distortion == options.distortion
+    and standard.max_doubt == (options.max_doubt else 2.0)
 }
 
 fn run(options: Options) -> u8 {
@@ -88,6 +94,7 @@ fn run(options: Options) -> u8 {
     optional: options.optional,
     max_error: options.max_error,
     distortion: options.distortion,
+    max_doubt: options.max_doubt else default_max_doubt,
   }
 
   inspected = inspection.inspect(read_views(options), standard)

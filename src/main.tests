@@ -130,6 +130,15 @@ test "options that make no sense are refused" with scenarios {
       == refused("--max-error: must be above 0 (see --help)")
     expect run_command("--frame 640x480 --distortion fisheye")
       == refused("--distortion has to be one of radial, full (see --help)")
+    for radial in ["", " --distortion radial"] {
+      expect run_command("--frame 640x480 --max-doubt 2{radial}")
+        == refused("--max-doubt needs --distortion full (see --help)")
+    }
+
+    for limit in ["0", "-1", "inf", "nan", "1e999"] {
+      run = run_command("--frame 640x480 --distortion full --max-doubt {limit}")
+      expect run.exit_code == 2 and run.stderr.starts_with("calibrate: --max-doubt")
+    }
   })
 }
 
@@ -160,8 +169,11 @@ fn expect_sound_report(table: Str) {
   }
 
   parsed = views.parse(table, standard.frame) catch _ { return }
-  text = report.render(inspection.inspect(parsed, standard), standard)
-  expect not text.contains("NaN") and not text.contains(" inf")
+  for distortion in Distortion.all {
+    held_to = Standard { ..standard, distortion }
+    text = report.render(inspection.inspect(parsed, held_to), held_to)
+    expect not text.contains("NaN") and not text.contains(" inf")
+  }
 }
 
 test "a damaged table doesn't crash the program" (position: u16, new_byte: u8?) {

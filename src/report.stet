@@ -5,14 +5,15 @@ import ./advice
 import ./calibration { Calibration, FirstModel, FittedView }
 import ./camera { Distortion, Lens }
 import ./grid { Cell, Grid, column_name }
-import ./inspection { Inspection, Standard }
+import ./inspection { Doubt, Inspection, Standard }
 
 pub fn render(inspection: Inspection, standard: Standard) -> Text {
   claim result.ends_with("\nPASS\n") == inspection.passes()
-  claim before lens_section(shown, terms) {
+  claim before lens_section(shown, terms, doubts) {
     inspection.outcome is :calibrated(found)
       and identical(shown, found)
       and terms == standard.distortion
+      and identical(doubts, inspection.doubts)
   }
 
   claim any coverage_section(shown, held_to) returned section {
@@ -21,7 +22,7 @@ pub fn render(inspection: Inspection, standard: Standard) -> Text {
 
   var text = ""
   if inspection.outcome is :calibrated(found) {
-    text += "{lens_section(found, standard.distortion)}\n"
+    text += "{lens_section(found, standard.distortion, inspection.doubts)}\n"
   }
 
   text += "{views_section(inspection, standard)}\n"
@@ -72,7 +73,7 @@ fn Parameter.of_lens(self, lens: Lens) -> Text {
   value.to_fixed(@places)
 }
 
-fn lens_section(found: Calibration, distortion: Distortion) -> Text {
+fn lens_section(found: Calibration, distortion: Distortion, doubts: [Doubt]) -> Text {
   var rows: List<List<Text>> = [["Lens", "value", "std. error", first_heading(found.first)]]
   for parameter in Parameter.all[..distortion.parameters] {
     values =
@@ -81,7 +82,13 @@ fn lens_section(found: Calibration, distortion: Distortion) -> Text {
   }
 
   rows.push(["  overall error (px)", found.error.to_fixed(3)])
+  if distortion == :full { rows.push(["  worst doubt (px)", worst_doubt(doubts)]) }
   unicode.format_table(rows, [:left, :right, :right, :right])
+}
+
+fn worst_doubt(doubts: [Doubt]) -> Text {
+  worst = doubts.max_by(each => each.pixels) else return "-"
+  if worst.pixels.is_finite() { worst.pixels.to_fixed(2) } else { "unknown" }
 }
 
 fn first_heading(first: FirstModel) -> Text {

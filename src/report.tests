@@ -84,8 +84,11 @@ test "the first model is named for how it was found" {
     (:guess, "guessed"),
     (:wide_guess, "guessed, wide"),
   )
-  expect lens_section(Calibration { ..found, first: FirstModel { ..found.first, method } }, :radial)
-    .contains("first model ({name})\n")
+  expect lens_section(
+    Calibration { ..found, first: FirstModel { ..found.first, method } },
+    :radial,
+    [],
+  ).contains("first model ({name})\n")
 }
 
 test "the full model's three terms come after k2" {
@@ -96,4 +99,14 @@ test "the full model's three terms come after k2" {
   expect lines[8].starts_with("  tangential p1            0.00600  ")
   expect lines[9].starts_with("  tangential p2           -0.00400  ")
   expect lines[7..10].all(line => line.ends_with(" 0.00000"))
+}
+
+test "the worst doubt is the largest, if there's one to give" {
+  (pixels, shown) = each(
+    ([0.5, 2.004, 1.0].list(), "2.00"),
+    ([], "-"),
+    ([1.0, F64.infinity(), 3.0].list(), "unknown"),
+  )
+  expect worst_doubt(pixels.map(each => Doubt { cell: Cell { column: 0, row: 0 }, pixels: each }))
+    == shown
 }
