@@ -3,10 +3,19 @@ import ./calibration { FittedView, Miss, min_views }
 import ./grid { Cell, Grid }
 import ./inspection { Inspection, Standard, max_focal_doubt }
 
+const run_again = "Run again with --distortion full, which fits every view within the limit."
+
 // Returns one instruction for each thing to do.
 pub fn needed_views(inspection: Inspection, standard: Standard) -> List<Text> {
-  // A bad view raises the other views' errors too, so the worst comes first.
-  var steps = inspection.retakes.sorted_by(view => -view.error).map(view => retake(view, standard))
+  claim result.has(run_again) == inspection.needs_full
+
+  var steps: List<Text> = if inspection.needs_full {
+    [run_again]
+  } else {
+    // A bad view raises the other views' errors too, so the worst comes first.
+    inspection.retakes.sorted_by(view => -view.error).map(view => retake(view, standard))
+  }
+
   if more_tilts(inspection) is some(step) { steps.push(step) }
 
   for region, cells in by_region(inspection.empty_cells, standard.grid) {
@@ -55,6 +64,7 @@ fn more_tilts(inspection: Inspection) -> Text? {
     }
     :refused(:same_way, _) => "Add two views with the board facing new ways: {two_tilts}."
     :refused(:undetermined, _) => "Add two views with the board close to the camera: {two_tilts}."
+    :refused(:rests_on_misfits(_), _) if inspection.needs_full => none
     :refused(:rests_on_misfits(names), _) => {
       "Check the corners of {names.join(", ")}, which fit too badly to show which way the board faced. "
         + "Add two views with the board facing new ways: {two_tilts}."

@@ -107,3 +107,35 @@ test "doubtful cells come last, without the empty ones, and wait for any retake"
   later = advice_for(views, strict)
   expect later[0].starts_with("Retake v2") and not later.any(step => step.contains("is uncertain"))
 }
+
+test "running again replaces the retakes and the views to check, and no other step" {
+  views =
+    Optics { ..studio.decentered, p1: each(0.02, 0.05) }.session(good_shots[..3] + good_shots[4..5])
+  inspected = inspection.inspect(views, usual)
+  otherwise = needed_views(Inspection { ..inspected, needs_full: false }, usual)
+  others =
+    otherwise.filter(step => not step.starts_with("Retake") and not step.starts_with("Check"))
+  expect 3 <= others.size < otherwise.size
+  expect needed_views(inspected, usual) == ["{run_again}"] + others
+}
+
+test "running again is advised exactly when it clears the views that would be named" {
+  optics = Optics { ..studio.decentered, p1: each(0.0, 0.03), noise: each(0.1, 0.35) }
+  steepness = each(0.0, 1.0)
+  var views = optics.session(good_shots.map(shot => Shot {
+    ..shot,
+    yaw: shot.yaw * steepness,
+    pitch: shot.pitch * steepness,
+  }))
+
+  views[1].corners[20].seen.x += each(0.0, 6.0)
+  standard = Standard { ..usual, max_error: each(0.5, 0.9) }
+
+  radial = inspection.inspect(views, standard)
+  full = inspection.inspect(views, Standard { ..standard, distortion: :full })
+  names_views = needed_views(Inspection { ..radial, needs_full: false }, standard)
+    .any(step => step.starts_with("Retake") or step.starts_with("Check"))
+  expect needed_views(radial, standard).has(run_again)
+    == (names_views and full.outcome is :calibrated(_) and full.retakes.is_empty())
+  expect not full.needs_full
+}

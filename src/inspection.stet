@@ -5,7 +5,7 @@ import ./coverage { Coverage, corners_in_cell }
 import ./doubt
 import ./frame { Frame }
 import ./grid { Cell, Grid }
-import ./screening { Screened }
+import ./screening { Screened, Usable }
 import ./views { View }
 
 // A camera passes only if its focal length's standard error is at most this share of it.
@@ -39,6 +39,7 @@ pub data Inspection {
   retakes: List<FittedView>,  // These are over the error limit.
   doubts: List<Doubt>,  // With the full model, each required cell that isn't folded has one.
   doubtful_cells: List<Cell>,  // These have a doubt that's over its limit.
+  needs_full: Bool,  // The radial model blames views that the full one fits.
 }
 
 pub fn Inspection.passes(self) -> Bool {
@@ -141,6 +142,18 @@ pub fn inspect(views: [View], standard: Standard) -> Inspection {
     }
   }
 
+  // A run with the full model is advised exactly when it would clear the views that are blamed.
+  spec blames_views = standard.distortion == :radial
+    and (not result.retakes.is_empty() or result.outcome is :refused(:rests_on_misfits(_), _))
+  claim result.needs_full
+    == (blames_views
+      and calibration.calibrate(result.screened.usable, standard.frame, :full, standard.max_error)
+        is :calibrated(found)
+      and every view in found.views { view.error <= standard.max_error })
+
+  // No other run spends the time to find out.
+  claim if not blames_views { calibration.calibrate.calls.size == 1 }
+
   screened = screening.screen(views, standard.frame)
   outcome =
     calibration.calibrate(screened.usable, standard.frame, standard.distortion, standard.max_error)
@@ -154,6 +167,9 @@ pub fn inspect(views: [View], standard: Standard) -> Inspection {
   doubts = doubts_in(required.filter(cell => not folded_cells.has(cell)), outcome, standard)
   doubtful_cells =
     doubts.filter(each => not (each.pixels <= standard.max_doubt)).map(each => each.cell)
+  is_blaming = not retakes.is_empty() or outcome is :refused(:rests_on_misfits(_), _)
+  needs_full =
+    standard.distortion == :radial and is_blaming and full_model_fits(screened.usable, standard)
   Inspection {
     screened,
     outcome,
@@ -164,7 +180,13 @@ pub fn inspect(views: [View], standard: Standard) -> Inspection {
     retakes,
     doubts,
     doubtful_cells,
+    needs_full,
   }
+}
+
+fn full_model_fits(usable: [Usable], standard: Standard) -> Bool {
+  calibration.calibrate(usable, standard.frame, :full, standard.max_error) is :calibrated(found)
+    and found.views.all(view => standard.allows(view))
 }
 
 fn doubts_in(cells: [Cell], outcome: Outcome, standard: Standard) -> List<Doubt> {

@@ -212,7 +212,7 @@ fn advice_section(inspection: Inspection, standard: Standard) -> Text {
     text += "  {at + 1}. {printf.replace_control_chars(step)}\n"
   }
 
-  if inspection.retakes.size > 1 {
+  if inspection.retakes.size > 1 and not inspection.needs_full {
     text += "  Start with the first retake, since one bad view raises the others' errors.\n"
   }
 

@@ -110,3 +110,11 @@ test "the worst doubt is the largest, if there's one to give" {
   expect worst_doubt(pixels.map(each => Doubt { cell: Cell { column: 0, row: 0 }, pixels: each }))
     == shown
 }
+
+test "the line about the first retake goes with the retakes" {
+  inspected =
+    inspection.inspect(Optics { ..studio.decentered, p1: 0.02 }.session(good_shots), usual)
+  expect inspected.retakes.size > 1
+  expect not render(inspected, usual).contains("retake")
+  expect render(Inspection { ..inspected, needs_full: false }, usual).contains("the first retake")
+}
