@@ -201,3 +201,67 @@ test "views from impossible cameras don't crash the program" (seed: u32) {
 
   expect_sound_report(table)
 }
+
+const decentered: [u8] = embed "../test/decentered.csv"
+const short_of_corners: [u8] = embed "../test/short-of-corners.csv"
+const one_bad_view: [u8] = embed "../test/one-bad-view.csv"
+const folding: [u8] = embed "../test/folding.csv"
+
+const decentered_full: [u8] = embed "../test/decentered-full.out"
+const decentered_radial: [u8] = embed "../test/decentered-radial.out"
+const short_of_corners_full: [u8] = embed "../test/short-of-corners-full.out"
+const short_of_corners_lenient: [u8] = embed "../test/short-of-corners-lenient.out"
+const one_bad_view_full: [u8] = embed "../test/one-bad-view-full.out"
+const one_bad_view_radial: [u8] = embed "../test/one-bad-view-radial.out"
+const folding_full: [u8] = embed "../test/folding-full.out"
+
+fn expect_report(options: Str, input: [u8], exit_code: u8, printed: [u8]) {
+  with_tool(() => {
+    expect run_command(options, input: input)
+      == CommandResult { exit_code, stdout: printed.utf8_lossy() }
+  })
+}
+
+test "a decentered lens passes with the full model" with scenarios {
+  expect_report("--frame 5472x3648 --distortion full", decentered, 0, decentered_full)
+}
+
+test "with radial, that lens is told to run again with full" with scenarios {
+  expect_report("--frame 5472x3648", decentered, 1, decentered_radial)
+}
+
+test "cells beyond the last corner are doubtful" with scenarios {
+  expect_report("--frame 1280x720 --distortion full", short_of_corners, 1, short_of_corners_full)
+}
+
+test "optional cells and a higher limit let those views pass" with scenarios {
+  expect_report(
+    "--frame 1280x720 --distortion full --optional A1 --optional A3 --max-doubt 2.5",
+    short_of_corners,
+    0,
+    short_of_corners_lenient,
+  )
+}
+
+test "a bad view is retaken before any doubt is mentioned" with scenarios {
+  expect_report("--frame 1280x720 --distortion full", one_bad_view, 1, one_bad_view_full)
+}
+
+test "with radial, a view that full wouldn't fit either is retaken" with scenarios {
+  expect_report("--frame 1280x720", one_bad_view, 1, one_bad_view_radial)
+}
+
+test "empty, folded and doubtful cells are named in that order" with scenarios {
+  expect_report("--frame 1280x720 --distortion full", folding, 1, folding_full)
+}
+
+test "the doubt's limit can be set, and with no required cell there's no doubt" with scenarios {
+  with_tool(() => {
+    options = "--frame 1280x720 --distortion full"
+    expect run_command("{options} --max-doubt 2.755", input: short_of_corners).exit_code == 1
+    expect run_command("{options} --max-doubt 2.765", input: short_of_corners).exit_code == 0
+
+    free = run_command("{options} --grid 1x1 --optional A1", input: short_of_corners)
+    expect free.exit_code == 0 and free.stdout.contains("\n  worst doubt (px)               -\n")
+  })
+}

@@ -8,13 +8,14 @@ import sys
 
 WIDTH, HEIGHT = 5472, 3648
 FX, FY, CX, CY, K1, K2 = 3660.0, 3655.0, 2750.0, 1810.0, -0.27, 0.11
+DECENTERED = {"k3": -0.01, "p1": 0.001, "p2": -0.0007}
 
 
 def turned(a, b, angle):
     return a * math.cos(angle) - b * math.sin(angle), a * math.sin(angle) + b * math.cos(angle)
 
 
-def session(views, steepest):
+def session(views, steepest, k3=0, p1=0, p2=0):
     """Returns a line of the table for each corner that's in the frame."""
     rng = random.Random(1)
     lines = []
@@ -30,9 +31,11 @@ def session(views, steepest):
                 u = (x + aim_x * distance) / (z + distance)
                 v = (y + aim_y * distance) / (z + distance)
                 r2 = u * u + v * v
-                bend = 1 + K1 * r2 + K2 * r2 * r2
-                seen_x = round(CX + FX * u * bend + rng.gauss(0, 0.2), 3)
-                seen_y = round(CY + FY * v * bend + rng.gauss(0, 0.2), 3)
+                bend = 1 + K1 * r2 + K2 * r2 * r2 + k3 * r2 ** 3
+                bent_u = u * bend + 2 * p1 * u * v + p2 * (r2 + 2 * u * u)
+                bent_v = v * bend + p1 * (r2 + 2 * v * v) + 2 * p2 * u * v
+                seen_x = round(CX + FX * bent_u + rng.gauss(0, 0.2), 3)
+                seen_y = round(CY + FY * bent_v + rng.gauss(0, 0.2), 3)
                 if 0 <= seen_x < WIDTH and 0 <= seen_y < HEIGHT:
                     lines.append(f"v{view},{column},{row},{seen_x},{seen_y}\n")
     return lines
@@ -69,3 +72,17 @@ for line in session(views // 5, steepest=0):
     skipping.append(f"{view},{column},{int(row) + skips},{position}")
 code, report = calibrate(skipping)
 assert code == 1 and report[-1].startswith("NO CALIBRATION"), report[-20:]
+
+lines = session(views, steepest=0.6, **DECENTERED)
+code, report = calibrate(lines, "--grid", "26x26", "--distortion", "full")
+assert (code, report[-1]) == (0, "PASS"), report[-20:]
+lens = [float(line.split()[-3]) for line in report[1:10]]
+truth = [FX, FY, CX, CY, K1, K2, *DECENTERED.values()]
+for found, true, tolerance in zip(lens, truth, [0.5] * 4 + [2e-4] * 3 + [2e-5] * 2):
+    assert abs(found - true) < tolerance, lens
+
+code, report = calibrate(session(views // 5, steepest=0.6, **DECENTERED))
+assert code == 1 and report[-3].startswith("  1. Run again with --distortion full"), report[-20:]
+
+code, report = calibrate(session(views // 5, steepest=0, **DECENTERED), "--distortion", "full")
+assert (code, report[-1]) == (1, "NO CALIBRATION: the views all face the same way"), report[-20:]
