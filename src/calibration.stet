@@ -3,6 +3,7 @@ import math
 import vectors { vec2 }
 import ./camera { Distortion, Lens, Pose, Vec3 }
 import ./frame { Frame }
+import ./least_squares
 import ./matrix { Matrix }
 import ./misfits
 import ./parallel
@@ -121,6 +122,10 @@ pub fn calibrate(
     }
   }
 
+  // Every fit has the terms that were asked for, or else the extra ones could pass for a tilt.
+  claim before fit_and_judge(_, _, terms) { terms == distortion }
+  claim before parallel.fits_within(_, _, _, _, terms) { terms == distortion }
+
   if usable.size < min_views { return :refused(:too_few_views, []) }
 
   outcome = fit_and_judge(usable, frame, distortion)
@@ -165,6 +170,10 @@ pub fn calibrate(
 // Fits all of these views, and refuses them if they face the same way or don't determine the lens.
 fn fit_and_judge(usable: [Usable], frame: Frame, distortion: Distortion) -> Outcome {
   claim result is not :refused(:too_few_views, _)
+  claim before least_squares.improve(_, _, freedom) {
+    freedom == :poses_only or freedom == :lens_and_poses(distortion)
+  }
+
   claim if result is :calibrated(found) { is_believable(found, usable, frame) }
 
   views = usable.map(each => each.view)

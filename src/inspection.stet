@@ -1,5 +1,5 @@
 // Decides whether a camera passes, and what stands in its way.
-import ./calibration { FittedView, Outcome, is_believable, is_focal_within }
+import ./calibration { Calibration, FittedView, Outcome, is_believable, is_focal_within }
 import ./camera { Distortion, Lens }
 import ./coverage { Coverage, corners_in_cell }
 import ./doubt
@@ -61,6 +61,12 @@ pub spec fn usable_corners(cell: Cell, screened: Screened, standard: Standard) -
   corners_in_cell(screened.usable.map(each => each.view), cell, standard.grid, standard.frame)
 }
 
+spec fn is_certain(found: Calibration, cell: Cell, standard: Standard) -> Bool {
+  every pixel in standard.grid.area(cell, standard.frame).corners() {
+    doubt.at_pixel(found, pixel) <= standard.max_doubt
+  }
+}
+
 pub fn inspect(views: [View], standard: Standard) -> Inspection {
   // What's proved of `screen` and `calibrate` holds for these views, and for this standard.
   claim any screening.screen(given, frame) returned sorted {
@@ -87,7 +93,7 @@ pub fn inspect(views: [View], standard: Standard) -> Inspection {
       == (is_required(cell, standard) and usable_corners(cell, result.screened, standard) == 0)
   }
 
-  // The harms: a calibration from too little, and a pass with a blind spot or a bad view.
+  // The harms: a calibration from too little, and a pass with a blind spot, a bad view or a doubt.
   claim if result.outcome is :calibrated(found) {
     result.screened.usable.size >= 3
       and is_believable(found, result.screened.usable, standard.frame)
@@ -107,11 +113,7 @@ pub fn inspect(views: [View], standard: Standard) -> Inspection {
 
   claim if result.passes() and standard.distortion == :full {
     result.outcome is :calibrated(found) and every cell: Cell {
-      if is_required(cell, standard) {
-        every pixel in standard.grid.area(cell, standard.frame).corners() {
-          doubt.at_pixel(found, pixel) <= standard.max_doubt
-        }
-      }
+      if is_required(cell, standard) { is_certain(found, cell, standard) }
     }
   }
 
@@ -137,8 +139,7 @@ pub fn inspect(views: [View], standard: Standard) -> Inspection {
         == (standard.distortion == :full
           and is_required(cell, standard)
           and not folds_in(found.lens, cell, standard)
-          and not (doubt.in_area(found, standard.grid.area(cell, standard.frame))
-            <= standard.max_doubt))
+          and not is_certain(found, cell, standard))
     }
   }
 
@@ -164,9 +165,8 @@ pub fn inspect(views: [View], standard: Standard) -> Inspection {
   folded_cells =
     required.filter(cell => outcome is :calibrated(found) and folds_in(found.lens, cell, standard))
   retakes = outcome.fitted_views().filter(view => not standard.allows(view))
-  doubts = doubts_in(required.filter(cell => not folded_cells.has(cell)), outcome, standard)
-  doubtful_cells =
-    doubts.filter(each => not (each.pixels <= standard.max_doubt)).map(each => each.cell)
+  unfolded = required.filter(cell => not folded_cells.has(cell))
+  (doubts, doubtful_cells) = judge_doubts(unfolded, outcome, standard)
   is_blaming = not retakes.is_empty() or outcome is :refused(:rests_on_misfits(_), _)
   needs_full =
     standard.distortion == :radial and is_blaming and full_model_fits(screened.usable, standard)
@@ -189,13 +189,31 @@ fn full_model_fits(usable: [Usable], standard: Standard) -> Bool {
     and found.views.all(view => standard.allows(view))
 }
 
-fn doubts_in(cells: [Cell], outcome: Outcome, standard: Standard) -> List<Doubt> {
-  if standard.distortion != :full { return [] }
-  :calibrated(found) = outcome else return []
-  cells.map(cell => Doubt {
-    cell,
-    pixels: doubt.in_area(found, standard.grid.area(cell, standard.frame)),
-  })
+// Returns these cells' doubts, and the cells whose doubt is over the limit.
+fn judge_doubts(cells: [Cell], outcome: Outcome, standard: Standard) -> (List<Doubt>, List<Cell>) {
+  claim if outcome is :calibrated(found) {
+    every cell: Cell {
+      result.1.has(cell)
+        == (standard.distortion == :full
+          and cells.has(cell)
+          and not is_certain(found, cell, standard))
+    }
+  }
+
+  var doubts = List<Doubt>(), doubtful = List<Cell>()
+  if standard.distortion == :full and outcome is :calibrated(found) {
+    for at, cell in cells {
+      invariant every other: Cell {
+        doubtful.has(other) == (cells[..at].has(other) and not is_certain(found, other, standard))
+      }
+
+      pixels = doubt.in_area(found, standard.grid.area(cell, standard.frame))
+      doubts.push(Doubt { cell, pixels })
+      if not (pixels <= standard.max_doubt) { doubtful.push(cell) }
+    }
+  }
+
+  (doubts, doubtful)
 }
 
 // What the lens can undistort is an ellipse, or nearly so with tangential terms. So it has the

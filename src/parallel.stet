@@ -19,6 +19,8 @@ pub fn fits_within(
   frame: Frame,
   distortion: Distortion,
 ) -> Bool {
+  claim before least_squares.improve(_, _, freedom) { freedom == :lens_and_poses(distortion) }
+
   views = usable.map(each => each.view)
   squared_error = error * error * F64(views.sum(view => view.corners.size))
   [lens, Lens.plain(frame)].any(first => {
