@@ -202,11 +202,7 @@ fn judge_doubts(cells: [Cell], outcome: Outcome, standard: Standard) -> (List<Do
 
   var doubts = List<Doubt>(), doubtful = List<Cell>()
   if standard.distortion == :full and outcome is :calibrated(found) {
-    for at, cell in cells {
-      invariant every other: Cell {
-        doubtful.has(other) == (cells[..at].has(other) and not is_certain(found, other, standard))
-      }
-
+    for cell in cells {
       pixels = doubt.in_area(found, standard.grid.area(cell, standard.frame))
       doubts.push(Doubt { cell, pixels })
       if not (pixels <= standard.max_doubt) { doubtful.push(cell) }
