@@ -2,7 +2,7 @@
 
 Recovers a camera's focal length and lens distortion from checkerboard corners, and says which extra
 views are needed. It estimates each view's perspective mapping, derives a first camera model by
-Zhang's method, and refines that together with the radial distortion and the board's poses.
+Zhang's method, and refines that together with the distortion and the board's poses.
 
 ## Running it
     stet build
@@ -22,6 +22,8 @@ may show just part of the board. The squares' size doesn't matter.
 | `--grid COLUMNSxROWS` | The coverage cells, 4x3 by default and at most 26x26. |
 | `--optional CELL` | A cell that may be empty, such as `A1`. It can be repeated. |
 | `--max-error PIXELS` | The most error that any view may have, 0.5 by default. |
+| `--distortion radial\|full` | The terms to fit: k1 and k2 by default, or with `full` also k3, p1 and p2. |
+| `--max-doubt PIXELS` | The most doubt that a required cell may have, 2 by default. It needs `full`. |
 
 The exit code is 0 if the camera passes, 1 if it fails or gets no calibration, 2 for bad input or
 options, and 3 if the report couldn't be written. The example passes. Without two of its views it
@@ -64,17 +66,38 @@ An error is the root mean square distance from the corners to where the model pu
 puts a point (X, Y, Z) at (cx + fx·u·d, cy + fy·v·d), where u = X/Z, v = Y/Z, r² = u² + v² and
 d = 1 + k1·r² + k2·r⁴. [NOTES.md](NOTES.md) says exactly what makes a view usable and a camera pass.
 
+## Decentered and strongly curved lenses
+Choose `--distortion full` if your mapping software expects five distortion terms, if the lens sits off
+center or bends the picture strongly, or if the report tells you to. It does that when `radial` would
+blame views that `full` fits within the limit. But `radial` can also pass such a lens while it's several
+pixels out at the frame's edges, and then it says nothing.
+
+With `full`, d = 1 + k1·r² + k2·r⁴ + k3·r⁶, and a point lands at
+
+    x = cx + fx·(u·d + 2·p1·u·v + p2·(r² + 2u²))
+    y = cy + fy·(v·d + p1·(r² + 2v²) + 2·p2·u·v)
+
+**`full` needs board corners near the frame's own corners,** since more terms go wilder beyond the last
+corner seen. One corner in each cell isn't enough. Each required cell that isn't folded gets a *doubt*:
+the largest standard error, in pixels, that the five terms leave at its four corner pixels. The report's
+`worst doubt (px)` is the largest of those, or `-` if there's none. A doubt over `--max-doubt` fails the
+camera, and the advice says where to add a view. These views fail in all four corners of the frame:
+
+    tmp/main --frame 1280x720 --distortion full test/short-of-corners.csv
+
 ## How sure it is
 **Proved,** for every run that prints a whole report:
 
 | What's proved | Where the proof stops, and tests take over |
 |-|-|
-| The report and the exit code come from one inspection, of the table and the options that were read. Its views are screened and calibrated with that frame and error limit. | Reading the options, and their defaults. |
+| The report and the exit code come from one inspection, of the table and the options that were read. Its views are screened and calibrated with that frame and error limit, and each fit of a lens is asked for the chosen distortion terms. | Reading the options, and their defaults. |
 | A table that's accepted gives as many corners as it has lines, not counting the header and blank ones. Each line's corner is in the view that it names, and inside the frame. | Turning a line's text into a name and numbers, and that a good table is accepted. |
 | Each corner is counted in exactly one coverage cell, the one that has its pixel. The printed map is made from every cell's counts, including the `+n` of unusable views. | Lining up the map's columns, its letters and numbers, and which cells get brackets. |
 | A camera never passes with a required cell that has no usable view's corner, and exactly those cells are found to be empty. | That the advice names them. |
 | Fewer than three usable views give no calibration. A usable view has at least 6 corners, and isn't an exact copy of another. | Finding corners that are in line, or a copy that's edited, renumbered or in another order, and that a good view is usable. |
-| A camera passes exactly when it has a calibration, both focal lengths' standard errors are within 1%, no usable view is over the error limit, and no required cell is empty or folded. | Working out the errors, the standard errors and where the distortion folds. |
+| A camera passes exactly when it has a calibration, both focal lengths' standard errors are within 1%, no usable view is over the error limit, and no required cell is empty or folded, or with `full` over the doubt limit. | Working out the errors, the standard errors and where the distortion folds. |
+| With `full`, a camera never passes while the doubt at a corner pixel of a required cell is over the limit. | Finding those pixels, working out their doubts, the `worst doubt` row, and that the advice names the cells. |
+| The advice has the step to run again with `full` exactly when `radial` has a view over the limit or is refused for its misfits, and `full` calibrates the same usable views with each within the limit. A run without such views is calibrated only once. | Which steps it replaces, and printing the advice. |
 | The report's last line is `PASS`, and the exit code is 0, exactly when the camera passes. | That no other line says `PASS`, and the rest of the report's words and numbers. |
 
 **Checked on every run.** The numerical work isn't proved right. The program checks what comes out of
@@ -89,10 +112,12 @@ it, and it's proved that there's no calibration unless all of these hold:
 **Only tested:** that the fitted lens, directions and errors are the true ones. The tests photograph
 boards through known lenses, and expect those lenses back within their standard errors, and no
 calibration from parallel boards, even with a misplaced corner, misnumbered rows or a rolling shutter.
-That safeguard is statistical, and [NOTES.md](NOTES.md) says which faults could still get past it. The
-standard errors count only random noise, and not a board that's bowed, misprinted or moving. For a long
-lens they can understate the principal point's doubt, and the fit may stop short of the best lens. No
-real camera has been tried.
+With `full` they do the same through decentered lenses, for plain parallel boards and a rolling shutter,
+and compare the doubts with the scatter of repeated sessions. The safeguard against parallel boards is
+statistical, and [NOTES.md](NOTES.md) says which faults could still get past it. The standard errors and
+doubts count only random noise, and not a board that's bowed, misprinted or moving. For a long lens they
+can understate the principal point's doubt, and the fit may stop short of the best lens. No real camera
+has been tried.
 
 **Checked at run time,** by a panic: indexes, integer overflow, and that a corner is inside the frame
 when it's counted.
