@@ -3,10 +3,9 @@
 ## Open questions
 Each has the answer that the program uses.
 
-- **Does a direction beyond the fold count as landing on a pixel?** No. Far enough out, the polynomial
-  comes back to every pixel, so no cell would ever be folded for want of a direction. If several
-  directions short of the fold land on a pixel, its doubt is that of the one nearest the axis.
-- **What's the worst doubt, if one can't be worked out?** The row says `unknown`.
+- **What if the quota rounds down to 0?** Then it's 1, and the map says "under the quota of 1". By the
+  ticket's words an empty required cell would be covered, and the camera could pass, which rule 4
+  forbids. At `--min-share 10` on a 4x3 grid, that's any session with under 120 usable corners.
 
 ## Rules that must always hold
 1. I get no calibration from fewer than three usable views.
@@ -22,11 +21,19 @@ Each has the answer that the program uses.
 8. The extra terms never get me a calibration from views that all face the same way, even through a
    decentered lens.
 9. I'm told to run again with `full` only if that run really has every view within the limit.
+10. With `--min-share`, a camera never passes while a required cell is under the quota, however small
+    its error.
+11. The quota never changes my lens, its errors or a cell's count.
 
 ## Other rules
 - The corners of an unusable view are counted in their cells, but apart from the others. They don't
   fill a cell.
 - Every cell is required, unless the technician names it as optional.
+- A required cell is short if it has fewer usable views' corners than the quota, which is 1 without
+  `--min-share`. With it, the quota is PERCENT × the usable views' corners ÷ (100 × the cells), rounded
+  down, and at least 1. Optional cells and their corners count in that, but are never short.
+- A short cell fails the camera, has its count in brackets, and is named in the advice, with either
+  distortion and also with no calibration. With `--min-share`, the line under the map gives the quota.
 - Views face the same way when no two boards are 10 degrees apart. Moving the board or spinning it in
   its own plane doesn't make a new direction.
 - A bad view can't supply the second direction. The checks for that, below, are statistical: a fault
@@ -79,12 +86,15 @@ Each has the answer that the program uses.
 - With `full`, every fit has all nine values: the printed lens, the fits that leave views out, and the
   parallel boards. The noise is estimated with nine values used up. The first models have no k3, p1 or p2.
 - The fold is where r·d first stops growing, with the tangential terms left out. A cell is folded if one
-  of its four corner pixels is at or beyond the fold, or if no direction lands on one.
+  of its four corner pixels is at or beyond the fold, or if no direction short of the fold lands
+  on one.
 - With `full`, each required cell that isn't folded has a doubt, even if it's empty. It's the largest at
   its four corner pixels. A pixel's doubt is √(variance of x + variance of y) of where its direction
-  lands, from the five distortion terms' block of the whole fit's covariance, correlations included.
+  lands, from the five distortion terms' block of the whole fit's covariance, correlations included. If
+  several directions short of the fold land on the pixel, it's the one nearest the axis.
+- The worst doubt's row says `unknown` if a doubt can't be worked out.
 - A camera fails if a doubt, unrounded, is over `--max-doubt` or can't be worked out. The advice names
-  those cells last. It leaves out the empty ones, and names none while a view is over the error limit.
+  those cells last. It leaves out the short ones, and names none while a view is over the error limit.
 - With `radial`, if the advice would name views to retake or to check, the usable views are calibrated
   with `full` too. If that gives a calibration with each of them within the error limit, one first step,
   to run again with `full`, replaces those steps and the line about the first retake. No other run makes
