@@ -18,7 +18,7 @@ pub fn needed_views(inspection: Inspection, standard: Standard) -> List<Text> {
 
   if more_tilts(inspection) is some(step) { steps.push(step) }
 
-  for region, cells in by_region(inspection.empty_cells, standard.grid) {
+  for region, cells in by_region(inspection.short_cells, standard.grid) {
     steps.push("Add a view with corners in the {region} of the frame: {place(cells, standard)}.")
   }
 
@@ -39,10 +39,10 @@ pub fn needed_views(inspection: Inspection, standard: Standard) -> List<Text> {
   steps
 }
 
-// An empty cell has its own step. A bad view inflates the doubt, so retaking it may be enough.
+// A short cell has its own step. A bad view inflates the doubt, so retaking it may be enough.
 fn uncertain_cells(inspection: Inspection) -> List<Cell> {
   if not inspection.retakes.is_empty() { return [] }
-  inspection.doubtful_cells.filter(cell => not inspection.empty_cells.has(cell))
+  inspection.doubtful_cells.filter(cell => not inspection.short_cells.has(cell))
 }
 
 fn retake(view: FittedView, standard: Standard) -> Text {

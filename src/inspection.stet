@@ -34,7 +34,7 @@ pub data Inspection {
   outcome: Outcome,
   used: Coverage,  // This counts the usable views' corners, which alone can fill a cell.
   unused: Coverage,  // This counts the rest.
-  empty_cells: List<Cell>,  // These are required, and have no usable view's corner.
+  short_cells: List<Cell>,  // These are required, and have too few usable views' corners.
   folded_cells: List<Cell>,  // These are required, and the lens model can't undistort all of them.
   retakes: List<FittedView>,  // These are over the error limit.
   doubts: List<Doubt>,  // With the full model, each required cell that isn't folded has one.
@@ -45,7 +45,7 @@ pub data Inspection {
 pub fn Inspection.passes(self) -> Bool {
   @outcome is :calibrated(found)
     and found.focal_doubt() <= max_focal_doubt
-    and @empty_cells.is_empty()
+    and @short_cells.is_empty()
     and @folded_cells.is_empty()
     and @retakes.is_empty()
     and @doubtful_cells.is_empty()
@@ -89,7 +89,7 @@ pub fn inspect(views: [View], standard: Standard) -> Inspection {
 
   // Exactly the empty required cells are listed.
   claim every cell: Cell {
-    result.empty_cells.has(cell)
+    result.short_cells.has(cell)
       == (is_required(cell, standard) and usable_corners(cell, result.screened, standard) == 0)
   }
 
@@ -121,7 +121,7 @@ pub fn inspect(views: [View], standard: Standard) -> Inspection {
   claim result.passes()
     == (result.outcome is :calibrated(found)
       and is_focal_within(found, 0.01)
-      and result.empty_cells.is_empty()
+      and result.short_cells.is_empty()
       and result.folded_cells.is_empty()
       and result.doubtful_cells.is_empty()
       and every view in found.views { view.error <= standard.max_error })
@@ -161,7 +161,7 @@ pub fn inspect(views: [View], standard: Standard) -> Inspection {
   used = coverage.count(screened.usable_views(), standard.grid, standard.frame)
   unused = coverage.count(screened.unusable_views(), standard.grid, standard.frame)
   required = standard.grid.cells().filter(cell => not standard.optional.has(cell))
-  empty_cells = required.filter(cell => used.in_cell(cell) == 0)
+  short_cells = required.filter(cell => used.in_cell(cell) == 0)
   folded_cells =
     required.filter(cell => outcome is :calibrated(found) and folds_in(found.lens, cell, standard))
   retakes = outcome.fitted_views().filter(view => not standard.allows(view))
@@ -175,7 +175,7 @@ pub fn inspect(views: [View], standard: Standard) -> Inspection {
     outcome,
     used,
     unused,
-    empty_cells,
+    short_cells,
     folded_cells,
     retakes,
     doubts,

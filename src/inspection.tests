@@ -28,7 +28,7 @@ test "good views pass" {
 test "an empty required cell fails a camera that has no error" {
   inspection = inspect(all_but_one_cell(), usual)
   expect inspection.outcome is :calibrated(found) and found.error < 1e-9
-  expect inspection.empty_cells == [bottom_right]
+  expect inspection.short_cells == [bottom_right]
   expect not inspection.passes()
 }
 
@@ -44,7 +44,7 @@ test "an unusable view's corner is counted, but doesn't fill its cell" {
   stray = View { name: "stray", corners: [Corner { column: 0, row: 0, seen: vec2(1200.0, 700.0) }] }
   inspection = inspect(all_but_one_cell() + [stray], usual)
   expect inspection.unused.in_cell(bottom_right) == 1
-  expect inspection.empty_cells == [bottom_right]
+  expect inspection.short_cells == [bottom_right]
   expect inspect(Optics {}.session(good_shots) + [stray], usual).passes()
 }
 
@@ -81,7 +81,7 @@ test "slight tilts give a focal length that's too doubtful to pass" {
 
   inspection = inspect(Optics { noise: 0.25 }.session(shots), usual)
   expect inspection.outcome is :calibrated(_)
-  expect inspection.empty_cells == [] and inspection.folded_cells == [] and inspection.retakes == []
+  expect inspection.short_cells == [] and inspection.folded_cells == [] and inspection.retakes == []
   expect not inspection.passes()
 }
 
@@ -120,7 +120,7 @@ fn short_of_the_sides() -> List<View> {
 test "a doubtful cell fails a camera that has no error, unless it's optional" {
   inspection = inspect(short_of_the_sides(), full)
   expect inspection.outcome is :calibrated(found) and found.error < 1e-9
-  expect inspection.empty_cells == [] and inspection.folded_cells == []
+  expect inspection.short_cells == [] and inspection.folded_cells == []
   expect inspection.doubtful_cells.has(bottom_right) and not inspection.passes()
   expect inspect(short_of_the_sides(), Standard { ..full, optional: inspection.doubtful_cells })
     .passes()

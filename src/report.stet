@@ -168,7 +168,7 @@ fn coverage_section(inspection: Inspection, standard: Standard) -> Text {
 
   alignments = List.filled(standard.grid.columns + 1, unicode.Align.right)
   var text = map_title + unicode.format_table(map_rows(inspection, standard), alignments)
-  if not inspection.empty_cells.is_empty() { text += "  [0] is a required cell that's empty.\n" }
+  if not inspection.short_cells.is_empty() { text += "  [0] is a required cell that's empty.\n" }
   if not standard.optional.is_empty() { text += "  (n) is an optional cell.\n" }
   if not inspection.screened.unusable.is_empty() {
     text += "  +n counts the corners of unusable views, which don't fill a cell.\n"
@@ -195,7 +195,7 @@ fn cell_text(cell: Cell, inspection: Inspection, standard: Standard) -> Text {
   claim shows_counts(result, inspection.used.in_cell(cell), inspection.unused.in_cell(cell))
 
   (used, unused) = (inspection.used.in_cell(cell), inspection.unused.in_cell(cell))
-  count = if inspection.empty_cells.has(cell) {
+  count = if inspection.short_cells.has(cell) {
     "[{used}]"
   } else if standard.optional.has(cell) {
     "({used})"
