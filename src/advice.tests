@@ -139,3 +139,20 @@ test "running again is advised exactly when it clears the views that would be na
     == (names_views and full.outcome is :calibrated(_) and full.retakes.is_empty())
   expect not full.needs_full
 }
+
+test "short cells are named as empty ones are, and not again for their doubt" {
+  // This view barely reaches the right column.
+  without = Optics {}.session(good_shots[..3] + good_shots[4..5])
+  views = without + [Optics {}.photograph(Shot { aim: (780.0, 360.0), square: 60.0 }, "timid")]
+  lenient = Standard { ..usual, distortion: :full, max_doubt: 0.001 }
+  expect advice_for(views, lenient).all(step => step.contains("is uncertain"))
+
+  strict = Standard { ..lenient, min_share: 40 }
+  inspected = inspection.inspect(views, strict)
+  expect inspected.quota == 8
+  expect inspected.short_cells.map(cell => inspected.used.in_cell(cell)) == [1, 4, 1]
+
+  steps = needed_views(inspected, strict)
+  expect steps[..3] == advice_for(without)
+  expect steps[3..] == advice_for(views, lenient).filter(step => not step.contains(": D"))
+}

@@ -1,4 +1,4 @@
-// Counts the corners in each cell of the grid.
+// Counts the corners in each cell of the grid, and says how many a cell needs.
 import ./frame { Frame }
 import ./grid { Cell, Grid, is_in_cell }
 import ./views { View }
@@ -39,4 +39,13 @@ pub fn count(views: [View], grid: Grid, frame: Frame) -> Coverage {
   }
 
   Coverage { counts }
+}
+
+pub type Percent = Int where 1 <= it <= 100, "must be from 1 to 100"
+
+// Returns how many corners a required cell needs: `min_share` of an even share of all the corners.
+// It's at least one, even if that rounds down to 0, since an empty cell must never be covered.
+pub fn quota(corners: Int, grid: Grid, min_share: Percent?) -> Int {
+  percent = min_share else return 1
+  max(1, percent * corners / (100 * grid.columns * grid.rows))
 }

@@ -21,3 +21,20 @@ test "the cells' counts match a count by hand" (positions: List<(Quarters, Quart
     expect coverage.in_cell(cell) == 2 * inside
   }
 }
+
+const twelve_cells = Grid { columns: 4, rows: 3 }
+
+test "the quota is rounded down once, at the end" {
+  expect quota(295, twelve_cells, 40) == 9
+  expect quota(295, twelve_cells, 41) == 10
+  expect quota(295, twelve_cells, 100) == 24
+
+  // In floating point, 0.29 * 100 is just under 29.
+  expect quota(1200, twelve_cells, 29) == 29
+  expect quota(1199, twelve_cells, 29) == 28
+}
+
+test "the quota is one corner if there's no share, or the share comes to less" {
+  expect quota(each(0, 295, 1_000_000), twelve_cells, none) == 1
+  expect quota(each(0, 119, 120, 239), twelve_cells, 10) == 1
+}

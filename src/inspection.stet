@@ -1,7 +1,7 @@
 // Decides whether a camera passes, and what stands in its way.
 import ./calibration { Calibration, FittedView, Outcome, is_believable, is_focal_within }
 import ./camera { Distortion, Lens }
-import ./coverage { Coverage, corners_in_cell }
+import ./coverage { Coverage, Percent, corners_in_cell }
 import ./doubt
 import ./frame { Frame }
 import ./grid { Cell, Grid }
@@ -14,7 +14,8 @@ pub const max_focal_doubt = 0.01
 pub const default_max_doubt = 2.0
 
 // What a camera is held to. Every cell that isn't optional is required, `max_error` applies to
-// each view, and with the full model `max_doubt` applies to each required cell.
+// each view, and with the full model `max_doubt` applies to each required cell. `min_share` sets
+// the quota of corners for each required cell.
 pub data Standard {
   frame: Frame,
   grid: Grid,
@@ -22,6 +23,7 @@ pub data Standard {
   max_error: F64,
   distortion: Distortion = :radial,
   max_doubt: F64 = default_max_doubt,
+  min_share: Percent? = none,
 }
 
 pub fn Standard.allows(self, view: FittedView) -> Bool { view.error <= @max_error }
@@ -34,7 +36,8 @@ pub data Inspection {
   outcome: Outcome,
   used: Coverage,  // This counts the usable views' corners, which alone can fill a cell.
   unused: Coverage,  // This counts the rest.
-  short_cells: List<Cell>,  // These are required, and have too few usable views' corners.
+  quota: Int,  // A required cell needs this many of the usable views' corners.
+  short_cells: List<Cell>,  // These are required, and are under the quota.
   folded_cells: List<Cell>,  // These are required, and the lens model can't undistort all of them.
   retakes: List<FittedView>,  // These are over the error limit.
   doubts: List<Doubt>,  // With the full model, each required cell that isn't folded has one.
@@ -87,10 +90,11 @@ pub fn inspect(views: [View], standard: Standard) -> Inspection {
       == corners_in_cell(views, cell, standard.grid, standard.frame)
   }
 
-  // Exactly the empty required cells are listed.
+  // Exactly the required cells that are under the quota are listed.
   claim every cell: Cell {
     result.short_cells.has(cell)
-      == (is_required(cell, standard) and usable_corners(cell, result.screened, standard) == 0)
+      == (is_required(cell, standard)
+        and usable_corners(cell, result.screened, standard) < result.quota)
   }
 
   // The harms: a calibration from too little, and a pass with a blind spot, a bad view or a doubt.
@@ -161,7 +165,8 @@ pub fn inspect(views: [View], standard: Standard) -> Inspection {
   used = coverage.count(screened.usable_views(), standard.grid, standard.frame)
   unused = coverage.count(screened.unusable_views(), standard.grid, standard.frame)
   required = standard.grid.cells().filter(cell => not standard.optional.has(cell))
-  short_cells = required.filter(cell => used.in_cell(cell) == 0)
+  quota = coverage.quota(used.counts.values().sum(), standard.grid, standard.min_share)
+  short_cells = required.filter(cell => used.in_cell(cell) < quota)
   folded_cells =
     required.filter(cell => outcome is :calibrated(found) and folds_in(found.lens, cell, standard))
   retakes = outcome.fitted_views().filter(view => not standard.allows(view))
@@ -175,6 +180,7 @@ pub fn inspect(views: [View], standard: Standard) -> Inspection {
     outcome,
     used,
     unused,
+    quota,
     short_cells,
     folded_cells,
     retakes,

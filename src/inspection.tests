@@ -144,3 +144,36 @@ test "an empty cell has a doubt, and a folded one or a radial fit has none" {
   expect folded.doubts.map(each => "{each.cell}")
     == ["B1", "C1", "A2", "B2", "C2", "D2", "B3", "C3"]
 }
+
+test "a cell under the quota fails a camera that has no error, unless it's optional" {
+  // These barely reach the bottom right cell.
+  var views = Optics {}.session(good_shots)
+  for edit view in views {
+    view.corners.retain(corner => corner.seen.x < 1000.0 or corner.seen.y < 480.0)
+  }
+
+  lenient = Standard { ..usual, distortion: each(Distortion.all), max_doubt: 100.0 }
+  expect inspect(views, lenient).passes()
+
+  strict = Standard { ..lenient, min_share: 30 }
+  inspection = inspect(views, strict)
+  expect inspection.outcome is :calibrated(found) and found.error < 1e-9
+  expect inspection.short_cells == [bottom_right] and not inspection.passes()
+  expect inspect(views, Standard { ..strict, optional: [bottom_right] }).passes()
+}
+
+test "an empty required cell fails a camera whose quota would round down to 0" {
+  // There are under 1,200 corners, so 1% of an even share is less than one.
+  inspection = inspect(all_but_one_cell(), Standard { ..usual, min_share: 1 })
+  expect inspection.quota == 1
+  expect inspection.short_cells == [bottom_right] and not inspection.passes()
+}
+
+test "the quota changes nothing but which cells are short" {
+  views = Optics { noise: 0.2 }.session(good_shots[..each(2, 6)])
+  standard = each(usual, full)
+  plain = inspect(views, standard)
+  strict = inspect(views, Standard { ..standard, min_share: 100 })
+  expect strict.short_cells.size > plain.short_cells.size
+  expect Inspection { ..strict, quota: 1, short_cells: plain.short_cells } == plain
+}

@@ -168,7 +168,14 @@ fn coverage_section(inspection: Inspection, standard: Standard) -> Text {
 
   alignments = List.filled(standard.grid.columns + 1, unicode.Align.right)
   var text = map_title + unicode.format_table(map_rows(inspection, standard), alignments)
-  if not inspection.short_cells.is_empty() { text += "  [0] is a required cell that's empty.\n" }
+  if not inspection.short_cells.is_empty() {
+    text += if standard.min_share is none {
+      "  [0] is a required cell that's empty.\n"
+    } else {
+      "  [n] is a required cell that's under the quota of {inspection.quota}.\n"
+    }
+  }
+
   if not standard.optional.is_empty() { text += "  (n) is an optional cell.\n" }
   if not inspection.screened.unusable.is_empty() {
     text += "  +n counts the corners of unusable views, which don't fill a cell.\n"

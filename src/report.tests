@@ -1,4 +1,5 @@
 import vectors { vec2 }
+import ./coverage { Percent }
 import ./studio { Optics, Shot, good_shots, hd }
 import ./views { Corner, View }
 
@@ -20,6 +21,7 @@ test "the printed map has each corner in its own cell, usable or not" (
   grid: Grid,
   optional: List<Cell>,
   strays: List<(Across, Down)>,
+  min_share: Percent?,
 ) {
   usable = Optics {}.session(good_shots[1..3])
 
@@ -29,9 +31,11 @@ test "the printed map has each corner in its own cell, usable or not" (
     corners: [Corner { column: 0, row: 0, seen: vec2(F64(x), F64(y)) }],
   })
 
-  lines =
-    report_on(usable + unusable, Standard { ..usual, grid, optional }).lines().map(line => "{line}")
+  standard = Standard { ..usual, grid, optional, min_share }
+  lines = report_on(usable + unusable, standard).lines().map(line => "{line}")
   top = lines.find("Corners in each part of the frame") else panic("there's no map")
+  quota = quota_by_hand(usable, grid, min_share)
+  var is_any_short = false
   for row in 0..grid.rows {
     var expected: List<Text> = ["{row + 1}"]
     for column in 0..grid.columns {
@@ -39,8 +43,9 @@ test "the printed map has each corner in its own cell, usable or not" (
       (used, unused) = (count_by_hand(usable, cell, grid), count_by_hand(unusable, cell, grid))
       marked: Text = if optional.has(cell) {
         "({used})"
-      } else if used == 0 {
-        "[0]"
+      } else if used < quota {
+        is_any_short = true
+        "[{used}]"
       } else {
         "{used}"
       }
@@ -50,6 +55,24 @@ test "the printed map has each corner in its own cell, usable or not" (
 
     expect lines[top + 2 + row].words().map(word => "{word}") == expected
   }
+
+  meaning: Text = if min_share is none {
+    "  [0] is a required cell that's empty."
+  } else {
+    "  [n] is a required cell that's under the quota of {quota}."
+  }
+
+  expect lines.filter(line => line.contains("is a required cell"))
+    == if is_any_short { [meaning] } else { [] }
+}
+
+// Counts up from one corner, for as long as the next is within the share.
+fn quota_by_hand(usable: [View], grid: Grid, min_share: Percent?) -> Int {
+  percent = min_share else return 1
+  corners = usable.sum(view => view.corners.size)
+  var quota = 1
+  while (quota + 1) * grid.cells().size * 100 <= percent * corners { quota += 1 }
+  quota
 }
 
 fn count_by_hand(views: [View], cell: Cell, grid: Grid) -> Int {
