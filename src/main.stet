@@ -3,6 +3,7 @@ import cli
 import io
 import system
 import ./camera { Distortion }
+import ./coverage { Percent }
 import ./frame { Frame }
 import ./grid { Cell, Grid }
 import ./inspection { Standard, default_max_doubt }
@@ -14,11 +15,13 @@ import ./views
 // is read from standard input. The exit code is 0 if the camera passes, and 1 if it doesn't.
 // Choose --distortion full for a decentered or strongly curved lens. It also fits k3, p1 and p2,
 // and needs corners near the frame's own corners.
+// A required cell needs one corner, or with --min-share a quota of them. Try 10 as a first value.
 data Options {
   file: cli.FileOrDash?,
   frame: Frame,  // the size of the pictures, in pixels
   grid: Grid = Grid { columns: 4, rows: 3 },  // the coverage cells
   optional: List<Cell>,  // a cell that may be empty, such as A1
+  min_share: Percent?,  // the quota, as a percentage of an even share of the corners (1 to 100)
   max_error: PixelLimit = 0.5,  // the most error that a view may have
   distortion: Distortion = :radial,  // the terms to fit
   max_doubt: PixelLimit?,  // with full, the most doubt that a cell may have (2 by default)
@@ -34,6 +37,7 @@ Options is cli.Cli {
   frame as "--frame WIDTHxHEIGHT",
   grid as "--grid COLUMNSxROWS",
   optional as "--optional CELL",
+  min_share as "--min-share PERCENT",
   max_error as "--max-error PIXELS",
   distortion as "--distortion",
   max_doubt as "--max-doubt PIXELS"
@@ -67,6 +71,7 @@ spec fn is_asked_for(standard: Standard, options: Options) -> Bool {
     and standard.max_error == options.max_error
     and standard.distortion == options.distortion
     and standard.max_doubt == (options.max_doubt else 2.0)
+    and standard.min_share == options.min_share
 }
 
 fn run(options: Options) -> u8 {
@@ -95,6 +100,7 @@ fn run(options: Options) -> u8 {
     max_error: options.max_error,
     distortion: options.distortion,
     max_doubt: options.max_doubt else default_max_doubt,
+    min_share: options.min_share,
   }
 
   inspected = inspection.inspect(read_views(options), standard)

@@ -265,3 +265,79 @@ test "the doubt's limit can be set, and with no required cell there's no doubt" 
     expect free.exit_code == 0 and free.stdout.contains("\n  worst doubt (px)               -\n")
   })
 }
+
+const timid: [u8] = embed "../test/timid.csv"
+const bold: [u8] = embed "../test/bold.csv"
+const with_scrap: [u8] = embed "../test/with-scrap.csv"
+const timid_decentered: [u8] = embed "../test/timid-decentered.csv"
+const two_views: [u8] = embed "../test/two-views.csv"
+
+const timid_10: [u8] = embed "../test/timid-10.out"
+const bold_40: [u8] = embed "../test/bold-40.out"
+const bold_41: [u8] = embed "../test/bold-41.out"
+const with_scrap_30: [u8] = embed "../test/with-scrap-30.out"
+const timid_decentered_15: [u8] = embed "../test/timid-decentered-15.out"
+const two_views_50: [u8] = embed "../test/two-views-50.out"
+
+test "views that barely reach a cell fail a quota" with scenarios {
+  expect_report("--frame 1280x720 --min-share 10", timid, 1, timid_10)
+}
+
+test "a cell that has just the quota is covered" with scenarios {
+  expect_report("--frame 1280x720 --min-share 40", bold, 0, bold_40)
+}
+
+test "a cell that's one corner under the quota is short" with scenarios {
+  expect_report("--frame 1280x720 --min-share 41", bold, 1, bold_41)
+}
+
+test "optional cells count toward the quota, and unusable views don't" with scenarios {
+  expect_report(
+    "--frame 1280x720 --grid 3x3 --optional B1 --min-share 30",
+    with_scrap,
+    1,
+    with_scrap_30,
+  )
+}
+
+test "short cells aren't named again as uncertain" with scenarios {
+  expect_report(
+    "--frame 1280x720 --distortion full --min-share 15",
+    timid_decentered,
+    1,
+    timid_decentered_15,
+  )
+}
+
+test "the quota holds when there's no calibration" with scenarios {
+  expect_report("--frame 1280x720 --grid 2x2 --min-share 50", two_views, 1, two_views_50)
+}
+
+test "a share that rounds down to nothing still asks for one corner" with scenarios {
+  with_tool(() => {
+    input = each(example_without("right"), "{header}")
+    plain = run_command("--frame 1280x720", input: input)
+    stdout = plain.stdout.replace(
+      "[0] is a required cell that's empty.",
+      "[n] is a required cell that's under the quota of 1.",
+    )
+
+    expect run_command("--frame 1280x720 --min-share 1", input: input)
+      == CommandResult { exit_code: 1, stdout }
+  })
+}
+
+test "the share is a whole number from 1 to 100" with scenarios {
+  with_tool(() => {
+    for share in [
+      "0", "101", "-1", "12.5", "10.0", "1e1", "10%", "ten", "", "99999999999999999999",
+    ] {
+      run = run_command("--frame 1280x720 --min-share={share}", input: two_views)
+      expect run.exit_code == 2 and run.stdout == ""
+      expect run.stderr.starts_with("calibrate: --min-share")
+    }
+
+    expect run_command("--frame 1280x720 --min-share 1 six.csv").exit_code == 0
+    expect run_command("--frame 1280x720 --grid 1x1 --min-share 100 six.csv").exit_code == 0
+  })
+}

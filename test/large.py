@@ -59,7 +59,17 @@ for found, true, tolerance in zip(lens, [FX, FY, CX, CY, K1, K2], [0.5] * 4 + [2
     assert abs(found - true) < tolerance, lens
 
 top = report.index("Corners in each part of the frame") + 2
-assert sum(int(count) for row in report[top:top + 26] for count in row.split()[1:]) == len(lines)
+counts = [int(count) for row in report[top:top + 26] for count in row.split()[1:]]
+assert sum(counts) == len(lines)
+
+# A quota brackets the cells that are under it, and leaves the lens, the views and the counts alone.
+quota = 50 * len(lines) // (100 * 26 * 26)
+code, strict = calibrate(lines, "--grid", "26x26", "--min-share", "50")
+assert (code, strict[-1]) == (1, "FAIL"), strict[-20:]
+assert strict[:top - 1] == report[:top - 1]
+marked = [count for row in strict[top:top + 26] for count in row.split()[1:]]
+assert marked == [f"[{count}]" if count < quota else f"{count}" for count in counts], marked
+assert strict[top + 26] == f"  [n] is a required cell that's under the quota of {quota}."
 
 code, report = calibrate(session(views, steepest=0))
 assert (code, report[-1]) == (1, "NO CALIBRATION: the views all face the same way"), report[-20:]
