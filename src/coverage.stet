@@ -43,9 +43,26 @@ pub fn count(views: [View], grid: Grid, frame: Frame) -> Coverage {
 
 pub type Percent = Int where 1 <= it <= 100, "must be from 1 to 100"
 
+// Whether `count` corners are more than this share of an even share, with nothing rounded.
+pub spec fn exceeds_share(count: Int, percent: Int, corners: Int, grid: Grid) -> Bool {
+  count * (100 * grid.columns * grid.rows) > percent * corners
+}
+
+// With a share, the quota is the most corners that don't exceed it, or 1 if that's none.
+pub spec fn is_quota(count: Int, corners: Int, grid: Grid, min_share: Percent?) -> Bool {
+  match min_share {
+    none => count == 1
+    some(percent) => count >= 1
+      and (count == 1 or not exceeds_share(count, percent, corners, grid))
+      and exceeds_share(count + 1, percent, corners, grid)
+  }
+}
+
 // Returns how many corners a required cell needs: `min_share` of an even share of all the corners.
 // It's at least one, even if that rounds down to 0, since an empty cell must never be covered.
 pub fn quota(corners: Int, grid: Grid, min_share: Percent?) -> Int {
+  claim is_quota(result, corners, grid, min_share)
+
   percent = min_share else return 1
   max(1, percent * corners / (100 * grid.columns * grid.rows))
 }

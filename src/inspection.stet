@@ -1,7 +1,7 @@
 // Decides whether a camera passes, and what stands in its way.
 import ./calibration { Calibration, FittedView, Outcome, is_believable, is_focal_within }
 import ./camera { Distortion, Lens }
-import ./coverage { Coverage, Percent, corners_in_cell }
+import ./coverage { Coverage, Percent, corners_in_cell, exceeds_share, is_quota }
 import ./doubt
 import ./frame { Frame }
 import ./grid { Cell, Grid }
@@ -64,6 +64,10 @@ pub spec fn usable_corners(cell: Cell, screened: Screened, standard: Standard) -
   corners_in_cell(screened.usable.map(each => each.view), cell, standard.grid, standard.frame)
 }
 
+spec fn all_usable_corners(screened: Screened) -> Int {
+  screened.usable.map(each => each.view).sum(view => view.corners.size)
+}
+
 spec fn is_certain(found: Calibration, cell: Cell, standard: Standard) -> Bool {
   every pixel in standard.grid.area(cell, standard.frame).corners() {
     doubt.at_pixel(found, pixel) <= standard.max_doubt
@@ -90,7 +94,18 @@ pub fn inspect(views: [View], standard: Standard) -> Inspection {
       == corners_in_cell(views, cell, standard.grid, standard.frame)
   }
 
-  // Exactly the required cells that are under the quota are listed.
+  claim every cell: Cell {
+    result.used.in_cell(cell) == usable_corners(cell, result.screened, standard)
+  }
+
+  // The quota is worked out from the usable views, and exactly the required cells that are under it
+  // are listed.
+  claim is_quota(
+    result.quota,
+    all_usable_corners(result.screened),
+    standard.grid,
+    standard.min_share,
+  )
   claim every cell: Cell {
     result.short_cells.has(cell)
       == (is_required(cell, standard)
@@ -106,6 +121,20 @@ pub fn inspect(views: [View], standard: Standard) -> Inspection {
   claim if result.passes() {
     every cell: Cell {
       if is_required(cell, standard) { usable_corners(cell, result.screened, standard) != 0 }
+    }
+  }
+
+  // Rounding lets a cell off by less than one corner.
+  claim if result.passes() and standard.min_share is some(percent) {
+    every cell: Cell {
+      if is_required(cell, standard) {
+        exceeds_share(
+          usable_corners(cell, result.screened, standard) + 1,
+          percent,
+          all_usable_corners(result.screened),
+          standard.grid,
+        )
+      }
     }
   }
 
