@@ -21,6 +21,7 @@ may show just part of the board. The squares' size doesn't matter.
 | `--frame WIDTHxHEIGHT` | The pictures' size in pixels. It's required. |
 | `--grid COLUMNSxROWS` | The coverage cells, 4x3 by default and at most 26x26. |
 | `--optional CELL` | A cell that may be empty, such as `A1`. It can be repeated. |
+| `--min-share PERCENT` | A quota of corners for each required cell, from 1 to 100 percent of an even share. Try 10 first. Without it, one corner is enough. |
 | `--max-error PIXELS` | The most error that any view may have, 0.5 by default. |
 | `--distortion radial\|full` | The terms to fit: k1 and k2 by default, or with `full` also k3, p1 and p2. |
 | `--max-doubt PIXELS` | The most doubt that a required cell may have, 2 by default. It needs `full`. |
@@ -66,6 +67,29 @@ An error is the root mean square distance from the corners to where the model pu
 puts a point (X, Y, Z) at (cx + fx·u·d, cy + fy·v·d), where u = X/Z, v = Y/Z, r² = u² + v² and
 d = 1 + k1·r² + k2·r⁴. [NOTES.md](NOTES.md) says exactly what makes a view usable and a camera pass.
 
+## A quota for each cell
+Timid views that barely reach the outer cells can pass, with a lens that's several pixels out there.
+`--min-share` asks for more than one corner in each required cell. **Start with `--min-share 10`.**
+
+An even share is the usable views' corners divided by the number of cells, optional ones included. The
+quota is PERCENT of that, rounded down, and at least 1. So 295 corners in 12 cells give a quota of 9 at
+40, and of 10 at 41. A required cell that's under the quota is *short*: it fails the camera, and the
+advice asks for a view there. These views pass without the option:
+
+    tmp/main --frame 1280x720 --min-share 10 test/timid.csv
+
+```
+Corners in each part of the frame
+       A   B   C    D
+  1  [2]  49  35  [1]
+  2   25  89  93   32
+  3    7  17  21    7
+  [n] is a required cell that's under the quota of 3.
+```
+
+Each usable view adds to the even share, so a new one can leave another cell short. Near 100, the
+corners have to be spread almost evenly.
+
 ## Decentered and strongly curved lenses
 Choose `--distortion full` if your mapping software expects five distortion terms, if the lens sits off
 center or bends the picture strongly, or if the report tells you to. It does that when `radial` would
@@ -93,9 +117,11 @@ camera, and the advice says where to add a view. These views fail in all four co
 | The report and the exit code come from one inspection, of the table and the options that were read. Its views are screened and calibrated with that frame and error limit, and each fit of a lens is asked for the chosen distortion terms. | Reading the options, and their defaults. |
 | A table that's accepted gives as many corners as it has lines, not counting the header and blank ones. Each line's corner is in the view that it names, and inside the frame. | Turning a line's text into a name and numbers, and that a good table is accepted. |
 | Each corner is counted in exactly one coverage cell, the one that has its pixel. The printed map is made from every cell's counts, including the `+n` of unusable views. | Lining up the map's columns, its letters and numbers, and which cells get brackets. |
-| A camera never passes with a required cell that has no usable view's corner, and exactly those cells are found to be empty. | That the advice names them. |
+| A camera never passes with a required cell that has no usable view's corner, whatever `--min-share` is. | That the advice names it. |
+| The quota is `--min-share` percent of an even share, rounded down and at least 1, or 1 without the option. Exactly the required cells that are under it are found to be short, and a camera never passes with one. | That the advice names them, and the line under the map. |
+| The quota never changes the lens, its errors or a cell's count: they're worked out from the views, the frame, the grid, the distortion terms and the error limit alone. | That the lens and its errors are printed the same. |
 | Fewer than three usable views give no calibration. A usable view has at least 6 corners, and isn't an exact copy of another. | Finding corners that are in line, or a copy that's edited, renumbered or in another order, and that a good view is usable. |
-| A camera passes exactly when it has a calibration, both focal lengths' standard errors are within 1%, no usable view is over the error limit, and no required cell is empty or folded, or with `full` over the doubt limit. | Working out the errors, the standard errors and where the distortion folds. |
+| A camera passes exactly when it has a calibration, both focal lengths' standard errors are within 1%, no usable view is over the error limit, and no required cell is short or folded, or with `full` over the doubt limit. | Working out the errors, the standard errors and where the distortion folds. |
 | With `full`, a camera never passes while the doubt at a corner pixel of a required cell is over the limit. | Finding those pixels, working out their doubts, the `worst doubt` row, and that the advice names the cells. |
 | The advice has the step to run again with `full` exactly when `radial` has a view over the limit or is refused for its misfits, and `full` calibrates the same usable views with each within the limit. A run without such views is calibrated only once. | Which steps it replaces, and printing the advice. |
 | The report's last line is `PASS`, and the exit code is 0, exactly when the camera passes. | That no other line says `PASS`, and the rest of the report's words and numbers. |
