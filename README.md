@@ -110,40 +110,52 @@ camera, and the advice says where to add a view. These views fail in all four co
     tmp/main --frame 1280x720 --distortion full test/short-of-corners.csv
 
 ## How sure it is
+The rules for passing are proved, but the measurements that they judge are only tested. **So a camera can
+pass with the wrong lens.** In simulation, a very wide lens has passed with a focal length that's 11% out,
+from perfect views. A domed board that always faced the same way has passed 26% out.
+[REVIEWS.md](REVIEWS.md) has both.
+
 **Proved,** for every run that prints a whole report:
 
 | What's proved | Where the proof stops, and tests take over |
 |-|-|
-| The report and the exit code come from one inspection, of the table and the options that were read. Its views are screened and calibrated with that frame and error limit, and each fit of a lens is asked for the chosen distortion terms. | Reading the options, and their defaults. |
-| A table that's accepted gives as many corners as it has lines, not counting the header and blank ones. Each line's corner is in the view that it names, and inside the frame. | Turning a line's text into a name and numbers, and that a good table is accepted. |
+| The report and the exit code are for the table and the options that were read, and the lens is fitted with the chosen distortion terms. | Reading the options, and their defaults. |
+| If a table is accepted, each line of corners gives one corner. It's in the view that the line names, and inside the frame. | Turning a line's text into a name and numbers, and that a good table is accepted. |
 | Each corner is counted in exactly one coverage cell, the one that has its pixel. The printed map is made from every cell's counts, including the `+n` of unusable views. | Lining up the map's columns, its letters and numbers, and which cells get brackets. |
-| A camera never passes with a required cell that has no usable view's corner, whatever `--min-share` is. | That the advice names it. |
-| The quota is `--min-share` percent of an even share, rounded down and at least 1, or 1 without the option. Exactly the required cells that are under it are found to be short, and a camera never passes with one. | That the advice names them, and the line under the map. |
-| The quota never changes the lens, its errors or a cell's count: they're worked out from the views, the frame, the grid, the distortion terms and the error limit alone. | That the lens and its errors are printed the same. |
+| A camera never passes with a required cell that has no usable view's corner, whatever `--min-share` is. | |
+| The quota is `--min-share` percent of an even share, rounded down and at least 1, or 1 without the option. A required cell is short exactly when it's under the quota. | |
+| The quota never changes the lens, its errors or a cell's count. | |
 | Fewer than three usable views give no calibration. A usable view has at least 6 corners, and isn't an exact copy of another. | Finding corners that are in line, or a copy that's edited, renumbered or in another order, and that a good view is usable. |
-| A camera passes exactly when it has a calibration, both focal lengths' standard errors are within 1%, no usable view is over the error limit, and no required cell is short or folded, or with `full` over the doubt limit. | Working out the errors, the standard errors and where the distortion folds. |
-| With `full`, a camera never passes while the doubt at a corner pixel of a required cell is over the limit. | Finding those pixels, working out their doubts, the `worst doubt` row, and that the advice names the cells. |
-| The advice has the step to run again with `full` exactly when `radial` has a view over the limit or is refused for its misfits, and `full` calibrates the same usable views with each within the limit. A run without such views is calibrated only once. | Which steps it replaces, and printing the advice. |
-| The report's last line is `PASS`, and the exit code is 0, exactly when the camera passes. | That no other line says `PASS`, and the rest of the report's words and numbers. |
+| A camera passes exactly when it has a calibration, both focal lengths' standard errors are within 1%, no usable view is over the error limit, and every required cell is good. A good cell isn't short, and isn't *folded* (partly out of the fitted lens's reach). With `full`, its doubt is within the limit too. | Working out the errors, the standard errors and which cells are folded. |
+| With `full`, a camera never passes while the doubt at a corner pixel of a required cell is over the limit. | Finding those pixels, and working out their doubts. |
+| The advice says to run again with `full` only if `full` calibrates the same usable views with each one within the limit. | That it says so when, and only when, `radial` would blame views, and that no other run spends time trying `full`. |
+| The report's last line is `PASS`, and the exit code is 0, exactly when the camera passes. | That no other line says `PASS`. |
 
-**Checked on every run.** The numerical work isn't proved right. The program checks what comes out of
-it, and it's proved that there's no calibration unless all of these hold:
+The rest of what's printed is only tested. That's the lens's numbers, the views' errors, the lines under
+the map, and the advice, including that it names every view and cell that's at fault.
+
+**Checked on every run.** The program checks what comes out of its numerical work, and it's proved that
+there's no calibration unless all of these hold:
 - Each usable view's mapping misses by at most 10% of its corners' spread, and isn't edge-on. For a
   very wide lens, that may be after its distortion is taken out. Measuring those is only tested.
 - Two of the boards, as they were fitted, are at least 10 degrees from parallel.
 - The principal point is in the frame, and both focal lengths' standard errors are within 4%.
-- Some of the usable views, fitted by themselves, pass those checks with no misfit among them. The
-  median error and the noise, by which a misfit is known, are only tested.
+- Some of the usable views, fitted by themselves, pass those checks with no misfit among them. A *misfit*
+  is a view whose error is far above the median view's, or above what its noise explains. Working out
+  that median and that noise is only tested.
 
-**Only tested:** that the fitted lens, directions and errors are the true ones. The tests photograph
-boards through known lenses, and expect those lenses back within their standard errors, and no
-calibration from parallel boards, even with a misplaced corner, misnumbered rows or a rolling shutter.
-With `full` they do the same through decentered lenses, for plain parallel boards and a rolling shutter,
-and compare the doubts with the scatter of repeated sessions. The safeguard against parallel boards is
-statistical, and [NOTES.md](NOTES.md) says which faults could still get past it. The standard errors and
-doubts count only random noise, and not a board that's bowed, misprinted or moving. For a long lens they
-can understate the principal point's doubt, and the fit may stop short of the best lens. No real camera
-has been tried.
+**Only tested:** that good views get a calibration, that views which really face the same way get none,
+and that the fitted lens is the true one. The tests photograph boards through known lenses, and expect
+those lenses back within their standard errors. They expect no calibration from parallel boards, even
+with a misplaced corner, misnumbered rows or a rolling shutter. With `full` they do the same through
+decentered lenses, for plain parallel boards and a rolling shutter, and compare the doubts with the
+scatter of repeated sessions. No real camera has been tried, and these gaps are known:
+- The fit can miss the best lens, if the lens is very wide or long. It may then blame good views, or
+  pass with standard errors that are far too small.
+- The safeguard against parallel boards is statistical. A board that isn't flat, or a rolling shutter,
+  can get past it.
+- The standard errors and doubts count only random noise, and not a board that's bowed, misprinted or
+  moving. For a long lens they can understate how far out the principal point is.
 
 **Checked at run time,** by a panic: indexes, integer overflow, and that a corner is inside the frame
 when it's counted.
