@@ -89,3 +89,100 @@ six well-tilted views, 0.15 px of noise and the default options.
   sessions `full` gave such a lens where `radial` gave none, which goes against rule 8.
 
       1400,-.15,0,0,(0,0,4,-2,10,.03,-.03),(0,0,-2,-1,11),(0,0,4,1,11)
+
+## 2027-01-07, second review, of commit 8485ca7
+
+**Tried,** where the first review didn't look: boards that face just two ways, lenses with little or no
+distortion, and one bad view among good ones. Also pincushion lenses, off-center and non-square sensors,
+frames of 160x120 to 20 MP, mirrored numbering, spreadsheet quirks, and up to 3,000 views (51 s at
+worst). Nothing panicked. In 400 good sessions, the lens, its standard errors and the worst doubt matched
+a separate fit, and shuffling the lines changed nothing. None of 6,000 sessions with flat, parallel boards
+got a lens. The first review's bugs are still open, so these are numbered on from them.
+
+The examples come from this `shots.py`, which photographs a flat 9x6 board. `p` is both p1 and p2.
+
+```python
+import random, sys
+from math import sin, cos, radians
+f, k1, p, noise, seed, *views = eval(sys.argv[1])
+random.seed(seed)
+print("view,column,row,x,y")
+for n, (yaw, pitch, X, Y, Z) in enumerate(views, 1):
+    a, b = radians(yaw), radians(pitch)
+    for row in range(6):
+        for column in range(9):
+            x, y, z = column - 4, (row - 2.5) * cos(b), (row - 2.5) * sin(b)
+            x, z = x * cos(a) - z * sin(a), x * sin(a) + z * cos(a)
+            u, v = (x + X) / (z + Z), (y + Y) / (z + Z)
+            s = u * u + v * v
+            d = 1 + k1 * s + 2 * p * (u + v)
+            x = round(960 + f * (u * d + p * s) + random.gauss(0, noise), 2)
+            y = round(540 + f * (v * d + p * s) + random.gauss(0, noise), 2)
+            if 0 <= x < 1920 and 0 <= y < 1080: print(f"v{n},{column},{row},{x},{y}")
+```
+
+    python3 shots.py 'INPUT' | tmp/main --frame 1920x1080
+
+### Bug 4. Views that face two ways can pass with a focal length that's 41% out
+Input: a lens with no distortion, and 0.2 px of noise. Three boards face the camera, and three are turned
+45 degrees.
+
+    900,0,0,.2,133,(0,0,-8,-4,10),(45,0,6,4,8),(0,0,7,-3,9),(45,0,-6,4,9),(0,0,-1,-1,12),(45,0,-1,0,10)
+
+- **Right answer:** no calibration, since the views don't determine the lens, and advice to add views.
+  That's the answer with no noise (0 for .2). One more view, `(0,30,0,0,10)`, gives the true 900.
+- **It did:** `PASS`, with a focal length of 1272.72 ± 4.54, which is 82 standard errors out and breaks
+  rule 6 of NOTES.md. The principal point's x is 1827 for a true 960, and the turned boards' tilts are 88
+  and 89 degrees. It passes with `--min-share 10` too. `full` prints the same focal length, but fails it.
+
+With seeds 1 to 400 in place of 133, 25 got a lens and 5 passed. All 25 were over 30% out. Steeper boards
+pass more often: 10 of 150 sessions of 20 views at 0 and 55 degrees did, all wrongly. More views of the
+same two kinds don't cure it, and sessions of 60 and 400 have passed. At 30 degrees I saw wrong lenses
+with small standard errors, but no pass. Nor did I see one with k1 = -0.003, so it takes a lens that's
+almost free of distortion, or pictures that the camera has already straightened.
+
+### Bug 5. A slightly decentered lens passes 19% out, if the views face two ways
+Input: k1 = -0.02 and p1 = p2 = 0.002, with no noise. Three boards face the camera, and three are tilted
+28 degrees.
+
+    1500,-.02,.002,0,0,(0,0,-6,-3,13),(20,20,6,4,13),(0,0,7,-4,14),(20,20,-8,5,18),(0,0,1,0,11),(20,20,0,0,17)
+
+- **Right answer:** a focal length near 1500, by rule 6, or a failure that asks for more tilts. It fails so
+  with `full`, or with a centered lens. One more view, `(-30,0,0,0,13)`, gives 1500.81 with `radial`.
+- **It did:** `PASS`, with a focal length of 1786.11 ± 14.92, a principal point that's 171 px out, and an
+  error of 0.071 px. It passes with `--min-share 10` too.
+
+This is far commoner than bug 4. I ran 1,000 sessions of 5 to 10 views that faced two ways, with 0.15 px of
+noise, k1 from 0 to -0.05, and p1 and p2 within ±0.002. Of the 212 that passed, 80 were over 5% out, and
+the worst 16%. `full` passed none of those 80. README.md warns that `radial` can pass a decentered lens,
+but puts the harm at "several pixels" at the frame's edges.
+
+### Bug 6. One misnumbered view gets the good ones retaken first
+Input: seven good views, tilted 30 degrees, which pass with or without v7. Then v7's rows are numbered in
+twos, by putting `awk -F, -v OFS=, '$1=="v7"{$3*=2}1'` in the pipe.
+
+    1810,-.1,0,.15,1,(-27,12,-6,-5,21),(-28,-10,8,4,18),(-7,29,6,-4,17),(-29,6,-7,4,16),(6,29,0,0,15),(-17,-25,-1,0,16),(27,-13,0,0,17)
+
+- **Right answer:** advice that starts with v7, the only view that needs retaking.
+- **It did:** asked for all seven retakes, with v5 first and v7 last, and said "Start with the first
+  retake, since one bad view raises the others' errors". Retaking them (another seed) gives the same
+  list. v7 does come first once the two views of step 8 are added.
+
+Of 420 passing sessions that were given one such view, 49 put a good view first. Three were told that
+"the views all face the same way", though the boards were tilted 30 degrees in random directions. No camera
+passed. A whole view with one misplaced corner was always named first, or set aside.
+
+### Known gaps, for the owner to decide
+- **The advice to run again with `full` can clear a bad view.** I added one view that was sheared by up to
+  3%, as by a rolling shutter, to good sessions through a centered lens. Of the 116 that then failed, 21 were
+  told to run again, and not to retake it. The one that I followed passed, with p1 = -0.0033 ± 0.0003 for
+  a true 0. That's as the ticket asked. Should the step also name the view, if only one is over the limit?
+- **A camera that refocuses between views can pass.** With one view's focal length changed by 3% or more,
+  144 of 420 sessions passed, and 3 of those were over 1.5% out. Should README.md say to lock the focus?
+- **Pixels that aren't square can cost good views their calibration.** That's the rule in NOTES.md on
+  focal lengths over 1.1 times each other, as in 720x480 video. With three good views and such
+  pixels, 169 of 500 sessions were told that the views don't determine the lens, against none with square
+  pixels. With five to nine views, 12 of 500 were. Does the factory have such cameras? These views pass
+  as they are, but get no calibration after `awk -F, -v OFS=, 'NR>1{$4=960+($4-960)*.889}1'`:
+
+      1500,-.1,0,0,0,(30,0,-1,0,8),(0,30,1,0,8),(30,0,1,0,7)
