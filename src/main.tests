@@ -341,3 +341,35 @@ test "the share is a whole number from 1 to 100" with scenarios {
     expect run_command("--frame 1280x720 --grid 1x1 --min-share 100 six.csv").exit_code == 0
   })
 }
+
+const two_ways: [u8] = embed "../test/two-ways.csv"
+const two_ways_noisy: [u8] = embed "../test/two-ways-noisy.csv"
+const two_ways_pinhole: [u8] = embed "../test/two-ways-pinhole.csv"
+const three_ways: [u8] = embed "../test/three-ways.csv"
+const domed: [u8] = embed "../test/domed.csv"
+
+const two_ways_report: [u8] = embed "../test/two-ways.out"
+const two_ways_noisy_full: [u8] = embed "../test/two-ways-noisy-full.out"
+const three_ways_report: [u8] = embed "../test/three-ways.out"
+const domed_report: [u8] = embed "../test/domed.out"
+
+test "views that face two ways get no calibration, with either distortion" with scenarios {
+  expect_report("--frame 1920x1080", two_ways, 1, two_ways_report)
+  expect_report("--frame 1920x1080 --distortion full", two_ways_noisy, 1, two_ways_noisy_full)
+}
+
+test "noise doesn't get them one through a lens with no distortion" with scenarios {
+  with_tool(() => {
+    run = run_command("--frame 1920x1080", input: two_ways_pinhole)
+    expect run.exit_code == 1
+    expect run.stdout.ends_with("\nNO CALIBRATION: the views face fewer than three ways\n")
+  })
+}
+
+test "one view that faces a third way is enough" with scenarios {
+  expect_report("--frame 1920x1080", three_ways, 0, three_ways_report)
+}
+
+test "a domed board that always faces the same way gets no calibration" with scenarios {
+  expect_report("--frame 1920x1080", domed, 1, domed_report)
+}
