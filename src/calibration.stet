@@ -78,6 +78,18 @@ pub spec fn has_two_directions(views: [FittedView]) -> Bool {
   }
 }
 
+pub spec fn has_three_directions(views: [FittedView]) -> Bool {
+  any a in 0..views.size {
+    any b in a + 1..views.size {
+      any c in b + 1..views.size {
+        views[a].normal.dot(views[b].normal).abs() <= 0.984807753012208
+          and views[a].normal.dot(views[c].normal).abs() <= 0.984807753012208
+          and views[b].normal.dot(views[c].normal).abs() <= 0.984807753012208
+      }
+    }
+  }
+}
+
 // Whether both focal lengths' standard errors are at most this share of them.
 pub spec fn is_focal_within(found: Calibration, share: F64) -> Bool {
   found.standard_errors.fx / found.lens.fx <= share
@@ -114,6 +126,7 @@ pub fn calibrate(
 ) -> Outcome {
   claim (result is :refused(:too_few_views, _)) == (usable.size < 3)
   claim if result is :calibrated(found) { is_believable(found, usable, frame) }
+  claim if result is :calibrated(found) { has_three_directions(found.views) }
 
   // The second direction never comes from a misfit, or from a fit that one has bent.
   claim if result is :calibrated(_) {

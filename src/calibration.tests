@@ -465,3 +465,30 @@ test "with all the terms, a rolling shutter doesn't turn parallel boards apart" 
   usable = screening.screen(smeared_decentered_views(each(0..30)), hd).usable
   expect calibrate(usable, hd, :full, max_error: 20.0) is :refused(_, _)
 }
+
+test "boards that face two ways give no calibration, through any lens" {
+  seed = each(0..40)
+  var rng = random.new(seed)
+  plain = random_optics(edit rng)
+  slight = Optics { ..plain, k1: plain.k1 / 10.0, k2: 0.0, p1: 0.002, p2: -0.002 }
+  optics = [plain, slight, Optics { ..plain, k1: 0.0, k2: 0.0 }][seed % 3]
+  ways = List.filled_by(2, _ => (between(edit rng, -35.0, 35.0), between(edit rng, -35.0, 35.0)))
+  shots = List.filled_by(rng.between(3, 10), at => {
+    (yaw, pitch) = ways[at % 2]
+    random_shot(edit rng, yaw, pitch)
+  })
+
+  expect outcome(optics.session(shots, seed), each(Distortion.all)) is :refused(_, _)
+}
+
+test "a domed board that always faces the same way gives no calibration" {
+  seed = each(0..60)
+  var rng = random.new(seed)
+  (yaw, pitch) = (between(edit rng, -15.0, 15.0), between(edit rng, -15.0, 15.0))
+  dome = between(edit rng, 0.003, 0.006) * [-1.0, 1.0][seed % 2]
+  shots =
+    good_shots.map(shot => Shot { ..shot, yaw, pitch, dome, square: between(edit rng, 45.0, 60.0) })
+
+  expect outcome(Optics { noise: 0.05 }.session(shots, seed), each(Distortion.all))
+    is :refused(_, _)
+}

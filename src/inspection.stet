@@ -115,6 +115,7 @@ pub fn inspect(views: [View], standard: Standard) -> Inspection {
   // The harms: a calibration from too little, and a pass with a blind spot, a bad view or a doubt.
   claim if result.outcome is :calibrated(found) {
     result.screened.usable.size >= 3
+      and calibration.has_three_directions(found.views)
       and is_believable(found, result.screened.usable, standard.frame)
   }
 

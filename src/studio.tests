@@ -31,6 +31,7 @@ pub data Shot {
   spin: F64 = 0.0,                   // This turns the board in its own plane.
   aim: (F64, F64) = (640.0, 360.0),  // This is where its middle is seen, but for distortion.
   square: F64 = 55.0,                // This is about how many pixels wide a square looks.
+  dome: F64 = 0.0,                   // A corner stands off the plane by this times its radius squared.
 }
 
 pub fn between(edit rng: random.Rng, low: F64, high: F64) -> F64 {
@@ -49,7 +50,8 @@ pub fn Optics.photograph(self, shot: Shot, name: Str = "view", seed: Int = 0) ->
   for row in 0..6 {
     for column in 0..9 {
       (spun_x, spun_y) = turned(F64(column) - 4.0, F64(row) - 2.5, shot.spin)
-      (y, pitched_z) = turned(spun_y, 0.0, shot.pitch)
+      height = shot.dome * (spun_x * spun_x + spun_y * spun_y)
+      (y, pitched_z) = turned(spun_y, height, shot.pitch)
       (x, z) = turned(spun_x, pitched_z, shot.yaw)
       u = (x + distance * (shot.aim.0 - @cx) / @fx) / (z + distance)
       v = (y + distance * (shot.aim.1 - @cy) / @fy) / (z + distance)
