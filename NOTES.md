@@ -1,15 +1,12 @@
 # Notes
 
 ## Open questions
-Each has the answer that the program uses.
-
-- **What if the quota rounds down to 0?** Then it's 1, and the map says "under the quota of 1". By the
-  ticket's words an empty required cell would be covered, and the camera could pass, which rule 4
-  forbids. At `--min-share 10` on a 4x3 grid, that's any session with under 120 usable corners.
+There are none.
 
 ## Rules that must always hold
 1. I get no calibration from fewer than three usable views.
-2. I get no calibration from views that all face the same way, even if one of them is bad.
+2. I get no calibration from views that face fewer than three ways. If they all face the same way,
+   that holds even if one of them is bad.
 3. Each of my corners is counted in exactly one coverage cell, the one that it's in.
 4. A camera never passes with an empty required cell, however small its error, and I'm told of
    each such cell.
@@ -36,6 +33,10 @@ Each has the answer that the program uses.
   distortion and also with no calibration. With `--min-share`, the line under the map gives the quota.
 - Views face the same way when no two boards are 10 degrees apart. Moving the board or spinning it in
   its own plane doesn't make a new direction.
+- With either distortion, a calibration needs three usable views whose boards, in the fit of all the
+  views, are each at least 10 degrees from the other two. Every other reason for no calibration comes
+  first, and the advice is as for views that face the same way. The fits that leave views out need only
+  two directions, so a bad view can supply the third.
 - A bad view can't supply the second direction. The checks for that, below, are statistical: a fault
   that changes a board's perspective can still pass for a tilt. A rolling shutter behind strong barrel
   distortion does so in about 1 of 1,000 simulated sessions.

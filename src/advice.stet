@@ -62,7 +62,8 @@ fn more_tilts(inspection: Inspection) -> Text? {
       "Add {missing}, so that there are three "
         + "with the board tilted different ways, by about 30 degrees."
     }
-    :refused(:same_way, _) => "Add two views with the board facing new ways: {two_tilts}."
+    :refused(:same_way | :two_ways, _) =>
+      "Add two views with the board facing new ways: {two_tilts}."
     :refused(:undetermined, _) => "Add two views with the board close to the camera: {two_tilts}."
     :refused(:rests_on_misfits(_), _) if inspection.needs_full => none
     :refused(:rests_on_misfits(names), _) => {

@@ -40,9 +40,10 @@ test "it says how many views are missing" {
   expect advice_for(Optics {}.session(good_shots[..count]))[0].starts_with("Add {wanted},")
 }
 
-test "following the advice mends views that face the same way" {
+test "following the advice mends views that face one way, or two" {
   optics = Optics { noise: 0.2 }
-  level = good_shots.map(shot => Shot { ..shot, yaw: 0.0, pitch: 0.0 })
+  var level = good_shots.map(shot => Shot { ..shot, yaw: 0.0, pitch: 0.0 })
+  level[0].yaw = each(0.0, 30.0)
   expect advice_for(optics.session(level))
     == ["Add two views with the board facing new ways: {two_tilts}."]
   expect advice_for(optics.session(level + [Shot { yaw: 30.0 }, Shot { pitch: 30.0 }])) == []

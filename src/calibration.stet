@@ -39,6 +39,7 @@ pub type Outcome = calibrated(Calibration) | refused(Refusal, List<FittedView>)
 pub type Refusal =
   | too_few_views
   | same_way
+  | two_ways  // Nothing else is wrong, but no three boards all face different ways.
   | undetermined
   | rests_on_misfits(List<Text>)  // There's no calibration without the views that have these names.
 
@@ -127,6 +128,7 @@ pub fn calibrate(
   claim (result is :refused(:too_few_views, _)) == (usable.size < 3)
   claim if result is :calibrated(found) { is_believable(found, usable, frame) }
   claim if result is :calibrated(found) { has_three_directions(found.views) }
+  claim if result is :refused(:two_ways, fitted) { not has_three_directions(fitted) }
 
   // The second direction never comes from a misfit, or from a fit that one has bent.
   claim if result is :calibrated(_) {
@@ -165,6 +167,10 @@ pub fn calibrate(
         return :refused(:undetermined, found.views)
       }
 
+      // Two directions only just determine a lens, so a slight flaw in it or the board can move it
+      // far.
+      if not face_three_ways(found.views) { return :refused(:two_ways, found.views) }
+
       return outcome
     }
 
@@ -182,7 +188,7 @@ pub fn calibrate(
 
 // Fits all of these views, and refuses them if they face the same way or don't determine the lens.
 fn fit_and_judge(usable: [Usable], frame: Frame, distortion: Distortion) -> Outcome {
-  claim result is not :refused(:too_few_views, _)
+  claim result is not :refused(:too_few_views | :two_ways, _)
   claim before least_squares.improve(_, _, freedom) {
     freedom == :poses_only or freedom == :lens_and_poses(distortion)
   }
@@ -227,8 +233,27 @@ fn fit_and_judge(usable: [Usable], frame: Frame, distortion: Distortion) -> Outc
 fn all_face_same_way(views: [FittedView]) -> Bool {
   claim result == not has_two_directions(views)
 
-  not views.any(a => views.any(b => a.normal.dot(b.normal).abs() <= same_way_cosine))
+  not views.any(a => views.any(b => are_apart(a.normal, b.normal)))
 }
+
+fn face_three_ways(views: [FittedView]) -> Bool {
+  claim result == has_three_directions(views)
+
+  normals = views.map(view => view.normal)
+  for at, first in normals {
+    for next in at + 1..normals.size {
+      second = normals[next]
+      if not are_apart(first, second) { continue }
+      for last in next + 1..normals.size {
+        if are_apart(first, normals[last]) and are_apart(second, normals[last]) { return true }
+      }
+    }
+  }
+
+  false
+}
+
+fn are_apart(a: Vec3, b: Vec3) -> Bool { a.dot(b).abs() <= same_way_cosine }
 
 // Two directions only just determine a lens. So if one view alone gives the second, the fit can
 // take its stretched numbering for a tilt, with little error. The sign is pixels that aren't

@@ -251,6 +251,28 @@ test "boards face different ways from 10 degrees apart" {
   expect (outcome(Optics {}.session(shots)) is :refused(:same_way, _)) == is_same_way
 }
 
+test "each of three boards has to be 10 degrees from the other two, in any order" {
+  (yaws, is_enough) = each(
+    ([10.0, 20.1, 40.0], true),
+    ([10.0, 19.9, 40.0], false),
+    ([10.0, 29.9, 40.0], true),
+    ([10.0, 30.1, 40.0], false),
+  )
+
+  var shots = yaws.map(yaw => Shot { yaw })
+  shots.swap(0, each(0..3))
+  shots.swap(1, each(1..3))
+  judged = outcome(Optics {}.session(shots))
+  expect if is_enough { judged is :calibrated(_) } else { judged is :refused(:two_ways, _) }
+}
+
+test "the first board needn't be one of the three" {
+  // The first is within 10 degrees of the next two.
+  shots = [16.0, 10.0, 22.0, 40.0].map(yaw => Shot { yaw })
+  expect outcome(Optics {}.session(shots)) is :calibrated(_)
+  expect outcome(Optics {}.session(shots[..2] + shots[3..])) is :refused(:two_ways, _)
+}
+
 test "a stretched view that fits well doesn't give parallel boards a second direction" {
   table = each(three_with_doubled_rows, six_with_doubled_rows)
   var usable = screening.screen(views.parse(table.utf8_lossy(), hd), hd).usable
@@ -270,7 +292,10 @@ test "pixels that aren't square are believed only if no one view gives the secon
   optics = Optics { fx, fy }
   shots = good_shots.map(shot => Shot { ..shot, yaw: 20.0, pitch: 20.0 })
     + [Shot { yaw: -25.0, pitch: 10.0 }]
-  expect (outcome(optics.session(shots)) is :calibrated(_)) == is_square
+
+  // Views that face two ways have no calibration anyway, but that reason comes last.
+  expect outcome(optics.session(shots)) is :refused(reason, _)
+    and reason == if is_square { Refusal.two_ways } else { :undetermined }
   expect calibrated(optics.session(shots + [Shot { pitch: -30.0 }])).lens.fy.is_near(fy, 1e-4)
 }
 

@@ -39,6 +39,7 @@ fn verdict(inspection: Inspection) -> Str {
     :calibrated(_) => "FAIL"
     :refused(:too_few_views, _) => "NO CALIBRATION: fewer than three views are usable"
     :refused(:same_way, _) => "NO CALIBRATION: the views all face the same way"
+    :refused(:two_ways, _) => "NO CALIBRATION: the views face fewer than three ways"
     :refused(:undetermined, _) => "NO CALIBRATION: the views don't determine the lens"
     :refused(:rests_on_misfits(_), _) =>
       "NO CALIBRATION: the views that fit well don't determine the lens"

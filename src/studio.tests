@@ -26,12 +26,12 @@ pub const decentered = Optics { k1: -0.27, k2: 0.11, k3: -0.02, p1: 0.006, p2: -
 
 // How a board of 9 by 6 corners is held. Angles are in degrees.
 pub data Shot {
-  yaw: F64 = 0.0,                    // A positive yaw takes the right edge away from the camera.
-  pitch: F64 = 0.0,                  // A positive pitch takes the bottom edge away.
-  spin: F64 = 0.0,                   // This turns the board in its own plane.
+  yaw: F64 = 0.0,  // A positive yaw takes the right edge away from the camera.
+  pitch: F64 = 0.0,  // A positive pitch takes the bottom edge away.
+  spin: F64 = 0.0,  // This turns the board in its own plane.
   aim: (F64, F64) = (640.0, 360.0),  // This is where its middle is seen, but for distortion.
-  square: F64 = 55.0,                // This is about how many pixels wide a square looks.
-  dome: F64 = 0.0,                   // A corner stands off the plane by this times its radius squared.
+  square: F64 = 55.0,  // This is about how many pixels wide a square looks.
+  dome: F64 = 0.0,  // A corner stands off the plane by this times its radius squared.
 }
 
 pub fn between(edit rng: random.Rng, low: F64, high: F64) -> F64 {
