@@ -373,3 +373,19 @@ test "one view that faces a third way is enough" with scenarios {
 test "a domed board that always faces the same way gets no calibration" with scenarios {
   expect_report("--frame 1920x1080", domed, 1, domed_report)
 }
+
+const wide_850: [u8] = embed "../test/wide-850.csv"
+const wide_950: [u8] = embed "../test/wide-950.csv"
+
+test "perfect views through a wide lens get that lens, and no retakes" with scenarios {
+  (input, focal) = each((wide_850, 850.0), (wide_950, 950.0))
+  with_tool(() => {
+    run = run_command("--frame 1920x1080 --distortion {each("radial", "full")}", input: input)
+    for line in run.stdout.lines()[1..3] {
+      expect line.starts_with("  focal length")
+      expect line.words().get(4)?.to_float() is some(found) and found.is_near(focal, 0.5)
+    }
+
+    expect not run.stdout.contains("Retake") and not run.stdout.contains("Run again")
+  })
+}
