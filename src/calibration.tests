@@ -517,3 +517,48 @@ test "a domed board that always faces the same way gives no calibration" {
   expect outcome(Optics { noise: 0.05 }.session(shots, seed), each(Distortion.all))
     is :refused(_, _)
 }
+
+// These see up to 140 degrees from corner to corner, and some squeeze the edges almost to a fold.
+fn random_wide_optics(edit rng: random.Rng) -> Optics {
+  (focal, k1) = (between(edit rng, 480.0, 750.0), between(edit rng, -0.35, -0.22))
+  Optics {
+    fx: focal,
+    fy: focal,
+    cx: between(edit rng, 620.0, 660.0),
+    cy: between(edit rng, 340.0, 380.0),
+    k1,
+    k2: k1 * k1 * between(edit rng, 0.5, 0.75),
+  }
+}
+
+// Returns six shots that lean different ways, and four of them are toward the frame's corners.
+fn shots_to_the_corners(optics: Optics, edit rng: random.Rng) -> List<Shot> {
+  (lean, turn) = (between(edit rng, 15.0, 35.0), between(edit rng, 0.0, math.tau))
+  sides = [(-1.0, -1.0), (1.0, 1.0), (1.0, -1.0), (-1.0, 1.0), (0.1, 0.0), (0.0, -0.1)]
+  List.filled_by(sides.size, at => {
+    (toward, reach) = (turn + F64(at), between(edit rng, 0.6, 0.95))
+    Shot {
+      yaw: lean * toward.cos(),
+      pitch: lean * toward.sin(),
+      aim: optics.aim_for(640.0 * (1.0 + reach * sides[at].0), 360.0 * (1.0 + reach * sides[at].1)),
+      square: optics.fx / between(edit rng, 8.0, if at < 4 { 20.0 } else { 12.0 }),
+    }
+  })
+}
+
+test "exact views out to the corners of a wide lens give the exact lens" {
+  seed = each(0..120)
+  var rng = random.new(seed)
+  optics = random_wide_optics(edit rng)
+  session = optics.session(shots_to_the_corners(optics, edit rng))
+  found = calibrated(session, Distortion.all[seed % 2])
+  expect found.lens.fx.is_near(optics.fx, 1e-3) and found.lens.fy.is_near(optics.fy, 1e-3)
+  expect found.lens.k1.is_near(optics.k1, 1e-5) and found.error < 1e-5
+}
+
+test "with noise, that fit is as good as the true lens" {
+  var rng = random.new(each(120..200))
+  optics = random_wide_optics(edit rng)
+  session = optics.session(shots_to_the_corners(optics, edit rng))
+  expect_as_good_as_true_lens(session, noise: 0.15, edit rng)
+}

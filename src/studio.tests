@@ -72,6 +72,14 @@ pub fn Optics.photograph(self, shot: Shot, name: Str = "view", seed: Int = 0) ->
   View { name, corners }
 }
 
+// Returns the aim that puts a board's middle near this pixel, despite k1 and k2. They mustn't fold.
+pub fn Optics.aim_for(self, x: F64, y: F64) -> (F64, F64) {
+  seen = ((x - @cx) / @fx).hypot((y - @cy) / @fy)
+  var r = 0.01
+  while r + @k1 * r.powi(3) + @k2 * r.powi(5) < seen { r += 0.01 }
+  (@cx + (x - @cx) * r / seen, @cy + (y - @cy) * r / seen)
+}
+
 // These reach every cell of a 4x3 grid, and lean every way.
 pub const good_shots = [
   Shot { yaw: 30.0 },
