@@ -12,7 +12,7 @@ There are none.
    each such cell.
 5. A camera never passes while one of its usable views is over the error limit.
 6. The lens that I'm given is the one that took my pictures, as nearly as their noise allows, if
-   the board was flat, square and still.
+   the board was flat, square and still. That holds for a wide lens too.
 7. With `full`, a camera never passes while a required cell's doubt is over my limit, however small
    its error.
 8. The extra terms never get me a calibration from views that all face the same way, even through a
@@ -75,6 +75,10 @@ There are none.
 - The fit starts from Zhang's model, from his with a centered principal point, and from guesses of a
   plain lens and a wide one, in case distortion misleads the first two. The report shows the start that
   ended best.
+- The lens is also fitted from the middle of the picture outward, from the wide guess and then from the
+  best lens so far. Such a fit counts only if it's better and its lens is wide: a focal length of at most
+  0.65 of the frame's diagonal, k1 at most -0.02, about square pixels, and the principal point in the
+  frame. The report shows the start that it came from.
 - Views that don't determine the lens also give no calibration. That's when noise or a small board's
   mirrored tilt could explain their differences, the principal point is outside the frame, or the
   focal length's standard error is over 4%.

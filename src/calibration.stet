@@ -6,6 +6,7 @@ import ./frame { Frame }
 import ./least_squares
 import ./matrix { Matrix }
 import ./misfits
+import ./outward
 import ./parallel
 import ./refine { Fit }
 import ./screening { Usable }
@@ -24,9 +25,6 @@ const min_noise = 0.1
 
 // A focal length whose standard error is over this share of it hasn't been measured at all.
 const max_focal_doubt = 0.04
-
-// Pixels are about square if neither focal length is over this many times the other.
-const max_aspect = 1.1
 
 // Parallel boards have to miss the corners by over this many times a calibration's error. It's more
 // than 1 because a stretched board only roughly imitates a rolling shutter.
@@ -264,7 +262,7 @@ fn may_rest_on_stretched_view(
   frame: Frame,
   distortion: Distortion,
 ) -> Bool {
-  if max(lens.fx, lens.fy) <= max_aspect * min(lens.fx, lens.fy) { return false }
+  if lens.has_square_pixels() { return false }
 
   // Leaving out every third view tries the rest without each one, in just three fits.
   for skipped in 0..3 {
@@ -291,13 +289,17 @@ fn first_models(usable: [Usable], frame: Frame) -> List<FirstModel> {
     models.push(FirstModel { method: :zhang_centered, lens })
   }
 
-  (plain, short) = (Lens.plain(frame), frame.diagonal() * 0.375)
-  wide = Lens { ..plain, fx: short, fy: short, k1: -0.25, k2: 0.055 }
-  models
-    + [FirstModel { method: :guess, lens: plain }, FirstModel { method: :wide_guess, lens: wide }]
+  models + [FirstModel { method: :guess, lens: Lens.plain(frame) }, wide_guess(frame)]
 }
 
-// Refines each first model. A later one wins only if it ends up clearly better.
+fn wide_guess(frame: Frame) -> FirstModel {
+  short = frame.diagonal() * 0.375
+  lens = Lens { ..Lens.plain(frame), fx: short, fy: short, k1: -0.25, k2: 0.055 }
+  FirstModel { method: :wide_guess, lens }
+}
+
+// Refines each first model. They can all settle on a wrong lens if it's wide, so it's also fitted
+// outward: from the wide guess, and again from the best lens so far.
 fn best_fit(
   usable: [Usable],
   views: [View],
@@ -306,17 +308,21 @@ fn best_fit(
 ) -> (FirstModel, Fit)? {
   var best: (FirstModel, Fit)? = none
   for first in first_models(usable, frame) {
-    poses = views.filter_map(
-      view => first.lens.pose_for(try first.lens.undistorted_mapping(view.corners))
-    )
-    if poses.size < views.size { continue }
-    start = Fit.of(first.lens, poses, views) else continue
-    fit = tilt.settle(refine.improve(start, views, :lens_and_poses(distortion)), views, distortion)
-    if best is some((_, earlier)) and not fit.is_clearly_better(earlier) { continue }
-    best = (first, fit)
+    keep_better(edit best, first, tilt.fit_from(first.lens, views, distortion))
   }
 
+  wide = wide_guess(frame)
+  keep_better(edit best, wide, outward.fit(wide.lens, views, frame, distortion))
+  (first, fit) = try best
+  keep_better(edit best, first, outward.fit(fit.lens, views, frame, distortion))
   best
+}
+
+// A later fit wins only if it's clearly better.
+fn keep_better(edit best: (FirstModel, Fit)?, first: FirstModel, take later: Fit?) {
+  fit = later else return
+  if best is some((_, earlier)) and not fit.is_clearly_better(earlier) { return }
+  best = (first, fit)
 }
 
 fn measure(view: View, lens: Lens, pose: Pose) -> FittedView {

@@ -16,6 +16,9 @@ const bisections = 53
 // out of reach.
 const search_steps = 1024
 
+// Pixels are about square if neither focal length is over this many times the other.
+const max_aspect = 1.1
+
 // Which terms are fitted. `parameters` counts a lens's fields from the first, and the rest stay 0.
 pub table Distortion | parameters: u8 {
   radial             | 6
@@ -40,6 +43,8 @@ pub fn Lens.plain(frame: Frame) -> Lens {
   (focal, center) = (frame.diagonal() / 2.0, frame.center())
   Lens { fx: focal, fy: focal, cx: center.x, cy: center.y }
 }
+
+pub fn Lens.has_square_pixels(self) -> Bool { max(@fx, @fy) <= max_aspect * min(@fx, @fy) }
 
 // Returns the factor by which radial distortion scales a point's distance from the principal point.
 pub fn Lens.distortion(self, radius_squared: F64) -> F64 {

@@ -141,7 +141,7 @@ fn wide_lenses(frame: Frame) -> List<Lens> {
 
 // Whether all the corners, or all but one, are on one line of the board. Then they leave the
 // mapping open. Such a line has to go through two of the first three.
-fn are_in_line(corners: [Corner]) -> Bool {
+pub fn are_in_line(corners: [Corner]) -> Bool {
   require corners.size >= 3
 
   [(0, 1), (0, 2), (1, 2)].any(((first, second)) => {

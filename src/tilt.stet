@@ -9,8 +9,20 @@ const max_rounds = 4
 // A tilt is ruled out if it's this many standard errors from the best.
 const sure = 5.0
 
+// Gives each board the pose that it would have through this lens, and refines the whole fit from
+// there. Returns none if some board has no such pose.
+pub fn fit_from(lens: Lens, views: [View], distortion: Distortion) -> Fit? {
+  var poses = List<Pose>()
+  for view in views {
+    poses.push(try lens.pose_for(try lens.undistorted_mapping(view.corners)))
+  }
+
+  start = try Fit.of(lens, poses, views)
+  settle(refine.improve(start, views, :lens_and_poses(distortion)), views, distortion)
+}
+
 // Mirrors each pose that fits its view better that way, and refines the whole fit again.
-pub fn settle(take start: Fit, views: [View], distortion: Distortion) -> Fit {
+fn settle(take start: Fit, views: [View], distortion: Distortion) -> Fit {
   var fit = start
   for _ in 0..max_rounds {
     poses = List.filled_by(views.size, at => better_pose(fit.lens, fit.poses[at], views[at]))
