@@ -79,6 +79,8 @@ There are none.
   best lens so far. Such a fit counts only if it's better and its lens is wide: a focal length of at most
   0.65 of the frame's diagonal, k1 at most -0.02, about square pixels, and the principal point in the
   frame. The report shows the start that it came from.
+- Each start gets at most 1,000 steps. Over 12,000 corners it gets fewer, down to 100 at 120,000. So in a
+  long session, a start that's slow to settle may lose to a later one.
 - Views that don't determine the lens also give no calibration. That's when noise or a small board's
   mirrored tilt could explain their differences, the principal point is outside the frame, or the
   focal length's standard error is over 4%.

@@ -1,5 +1,6 @@
 // Turns the usable views into a calibration, or says why they can't give one.
 import math
+import parallel as cores
 import vectors { vec2 }
 import ./camera { Distortion, Lens, Pose, Vec3 }
 import ./frame { Frame }
@@ -187,7 +188,7 @@ pub fn calibrate(
 // Fits all of these views, and refuses them if they face the same way or don't determine the lens.
 fn fit_and_judge(usable: [Usable], frame: Frame, distortion: Distortion) -> Outcome {
   claim result is not :refused(:too_few_views | :two_ways, _)
-  claim before least_squares.improve(_, _, freedom) {
+  claim before least_squares.improve(_, _, freedom, _) {
     freedom == :poses_only or freedom == :lens_and_poses(distortion)
   }
 
@@ -307,9 +308,9 @@ fn best_fit(
   distortion: Distortion,
 ) -> (FirstModel, Fit)? {
   var best: (FirstModel, Fit)? = none
-  for first in first_models(usable, frame) {
-    keep_better(edit best, first, tilt.fit_from(first.lens, views, distortion))
-  }
+  models = first_models(usable, frame)
+  fits = cores.map(models, first => tilt.fit_from(first.lens, views, distortion))
+  for at, first in models { keep_better(edit best, first, fits[at]) }
 
   wide = wide_guess(frame)
   keep_better(edit best, wide, outward.fit(wide.lens, views, frame, distortion))

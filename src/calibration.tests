@@ -556,7 +556,18 @@ test "exact views out to the corners of a wide lens give the exact lens" {
   expect found.lens.k1.is_near(optics.k1, 1e-5) and found.error < 1e-5
 }
 
-test "with noise, that fit is as good as the true lens" {
+test "a wide lens is found from a sample of many views" {
+  var rng = random.new(each(1, 2, 3))
+  optics = random_wide_optics(edit rng)
+  shots = List.filled_by(5, _ => shots_to_the_corners(optics, edit rng)).flat_map(six => six)
+  session = screening.screen(optics.session(shots), hd).usable_views()
+  expect session.size > 24
+  expect outward.fit(wide_guess(hd).lens, session, hd, :radial) is some(fit)
+    and fit.poses.size == session.size
+    and fit.lens.fx.is_near(optics.fx, 1e-3)
+}
+
+test "with noise out to the corners of a wide lens, a fit is as good as the true lens" {
   var rng = random.new(each(120..200))
   optics = random_wide_optics(edit rng)
   session = optics.session(shots_to_the_corners(optics, edit rng))

@@ -36,18 +36,39 @@ pub trait Model {
 
 pub type Freedom = lens_and_poses(Distortion) | poses_only
 
-pub fn improve<M: Model + Owned>(take start: M, views: [View], freedom: Freedom) -> M {
+// The attempts that are left for one start, however often it's improved. A long session gets fewer,
+// since it would spend minutes on starts that lead nowhere.
+pub type Budget { attempts: Int }
+
+const budget_corner_visits = 12_000_000
+const min_budget = 100
+
+pub fn Budget.of(views: [View]) -> Budget {
+  require not views.is_empty()
+
+  Budget { attempts: max(budget_corner_visits / views.sum(view => view.corners.size), min_budget) }
+}
+
+pub fn Budget.is_spent(self) -> Bool { @attempts == 0 }
+
+pub fn improve<M: Model + Owned>(
+  take start: M,
+  views: [View],
+  freedom: Freedom,
+  edit budget: Budget,
+) -> M {
   match freedom {
-    :poses_only => descend<0, M>(start, views)
-    :lens_and_poses(:radial) => descend<6, M>(start, views)
-    :lens_and_poses(:full) => descend<9, M>(start, views)
+    :poses_only => descend<0, M>(start, views, edit budget)
+    :lens_and_poses(:radial) => descend<6, M>(start, views, edit budget)
+    :lens_and_poses(:full) => descend<9, M>(start, views, edit budget)
   }
 }
 
 // Moves the poses and the lens's first n parameters. The others take no time in the equations.
-fn descend<n, M: Model + Owned>(take start: M, views: [View]) -> M {
+fn descend<n, M: Model + Owned>(take start: M, views: [View], edit budget: Budget) -> M {
   var model = start, equations = Equations<n>.of(model, views), damping = first_damping
-  for _ in 0..max_attempts {
+  for _ in 0..min(max_attempts, budget.attempts) {
+    budget.attempts -= 1
     if equations.solve(damping) is some(step)
         and model.moved(step, views) is some(next)
         and next.cost() < model.cost() {

@@ -2,11 +2,12 @@
 // something has stretched or sheared them, such as a rolling shutter or rows numbered in twos.
 // Parallel boards share a horizon however they're stretched, and tilted ones don't. This fit has as
 // many parameters as a calibration, so the two can be compared by their errors.
+import parallel as cores
 import vectors { vec2 }
 import ./camera { Coordinate, Distortion, Lens, Vec3 }
 import ./frame { Frame, Point }
 import ./homography { Homography }
-import ./least_squares { Linearized, Model, PoseParameters, Step }
+import ./least_squares { Budget, Linearized, Model, PoseParameters, Step }
 import ./screening { Usable }
 import ./views { Corner, View }
 
@@ -19,16 +20,20 @@ pub fn fits_within(
   frame: Frame,
   distortion: Distortion,
 ) -> Bool {
-  claim before least_squares.improve(_, _, freedom) { freedom == :lens_and_poses(distortion) }
+  claim before least_squares.improve(_, _, freedom, _) { freedom == :lens_and_poses(distortion) }
 
   views = usable.map(each => each.view)
   squared_error = error * error * F64(views.sum(view => view.corners.size))
-  [lens, Lens.plain(frame)].any(first => {
+  verdicts = cores.map([lens, Lens.plain(frame)], first => {
     boards = usable.filter_map(each => Board.of(each.homography, first))
     if boards.size < views.size { return false }
     start = Scene.of(first, vec2(0.0, 0.0), boards, views) else return false
-    least_squares.improve(start, views, :lens_and_poses(distortion)).squared_error <= squared_error
+    var budget = Budget.of(views)
+    scene = least_squares.improve(start, views, :lens_and_poses(distortion), edit budget)
+    scene.squared_error <= squared_error
   })
+
+  verdicts.has(true)
 }
 
 // Distance and size can't be told apart, so all the boards may as well lie in one plane. A place on

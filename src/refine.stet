@@ -3,7 +3,7 @@
 import vectors { vec3 }
 import extra/space
 import ./camera { Coordinate, Distortion, Lens, Pose, Vec3 }
-import ./least_squares { Freedom, Linearized, Model, PoseParameters, Step }
+import ./least_squares { Budget, Freedom, Linearized, Model, PoseParameters, Step }
 import ./matrix { Matrix }
 import ./views { Corner, View }
 
@@ -51,7 +51,17 @@ Fit is Model {
 }
 
 pub fn improve(take start: Fit, views: [View], freedom: Freedom) -> Fit {
-  least_squares.improve(start, views, freedom)
+  var budget = Budget.of(views)
+  improve_within(edit budget, start, views, freedom)
+}
+
+pub fn improve_within(
+  edit budget: Budget,
+  take start: Fit,
+  views: [View],
+  freedom: Freedom,
+) -> Fit {
+  least_squares.improve(start, views, freedom, edit budget)
 }
 
 // Returns the covariance of the lens's parameters, if the corners' coordinates have independent

@@ -1,6 +1,7 @@
 // Guards against misreading a board's tilt. A small board looks nearly the same at its mirrored
 // tilt, and noise hides a slight tilt altogether. Either can make parallel boards seem to differ.
 import ./camera { Distortion, Lens, Pose, Vec3 }
+import ./least_squares { Budget }
 import ./refine { Fit }
 import ./views { View }
 
@@ -18,17 +19,19 @@ pub fn fit_from(lens: Lens, views: [View], distortion: Distortion) -> Fit? {
   }
 
   start = try Fit.of(lens, poses, views)
-  settle(refine.improve(start, views, :lens_and_poses(distortion)), views, distortion)
+  settle(start, views, distortion)
 }
 
-// Mirrors each pose that fits its view better that way, and refines the whole fit again.
+// Refines the fit. Then it mirrors each pose that fits its view better that way, and refines again.
 fn settle(take start: Fit, views: [View], distortion: Distortion) -> Fit {
-  var fit = start
+  var budget = Budget.of(views)
+  var fit = refine.improve_within(edit budget, start, views, :lens_and_poses(distortion))
   for _ in 0..max_rounds {
+    if budget.is_spent() { break }
     poses = List.filled_by(views.size, at => better_pose(fit.lens, fit.poses[at], views[at]))
     next = Fit.of(fit.lens, poses, views) else break
     if not next.is_clearly_better(fit) { break }
-    fit = refine.improve(next, views, :lens_and_poses(distortion))
+    fit = refine.improve_within(edit budget, next, views, :lens_and_poses(distortion))
   }
 
   fit
