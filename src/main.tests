@@ -389,3 +389,17 @@ test "perfect views through a wide lens get that lens, and no retakes" with scen
     expect not run.stdout.contains("Retake") and not run.stdout.contains("Run again")
   })
 }
+
+const misnumbered: [u8] = embed "../test/misnumbered.csv"
+const misnumbered_wide: [u8] = embed "../test/misnumbered-wide.csv"
+
+const misnumbered_report: [u8] = embed "../test/misnumbered.out"
+const misnumbered_wide_report: [u8] = embed "../test/misnumbered-wide.out"
+
+test "one misnumbered view is the only one to retake" with scenarios {
+  expect_report("--frame 1920x1080", misnumbered, 1, misnumbered_report)
+}
+
+test "so it is through a wide lens, and an empty cell is still named" with scenarios {
+  expect_report("--frame 1920x1080", misnumbered_wide, 1, misnumbered_wide_report)
+}
