@@ -157,3 +157,27 @@ test "short cells are named as empty ones are, and not again for their doubt" {
   expect steps[..3] == advice_for(without)
   expect steps[3..] == advice_for(views, lenient).filter(step => not step.contains(": D"))
 }
+
+// Whether a run on just these views gets a calibration, with each within the limit.
+fn fit_alone(views: [View], standard: Standard = usual) -> Bool {
+  inspection.inspect(views, standard).outcome is :calibrated(found)
+    and found.views.all(view => view.error <= standard.max_error)
+}
+
+type Slip = doubled_rows | doubled_columns | skipped_row
+
+fn misnumber(edit view: View, slip: Slip) {
+  match slip {
+    :doubled_rows => for edit corner in view.corners { corner.row *= 2 }
+    :doubled_columns => for edit corner in view.corners { corner.column *= 2 }
+    :skipped_row => studio.skip_row(edit view)
+  }
+}
+
+test "whichever view is misnumbered, it's the first to retake" {
+  (slip, bad) = (each(Slip.all), each(0..6))
+  var views = Optics { fx: 1200.0, fy: 1200.0, k1: -0.1, k2: 0.0, noise: 0.15 }.session(good_shots)
+  misnumber(edit views[bad], slip)
+  expect fit_alone(views[..bad] + views[bad + 1..])
+  expect advice_for(views)[0].starts_with("Retake v{bad + 1}:")
+}
