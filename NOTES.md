@@ -1,7 +1,11 @@
 # Notes
 
 ## Open questions
-There are none.
+Each has the answer that the program uses.
+
+- **Is a bad view odd if the table also has a copy of it?** No. Without that view the copy would be
+  usable, and the others still wouldn't fit, so rule 12 forbids saying that they do. The usual retakes
+  are listed.
 
 ## Rules that must always hold
 1. I get no calibration from fewer than three usable views.
@@ -21,6 +25,7 @@ There are none.
 10. With `--min-share`, a camera never passes while a required cell is under the quota, however small
     its error.
 11. The quota never changes my lens, its errors or a cell's count.
+12. I'm told that the other views fit without one only if they really do.
 
 ## Other rules
 - The corners of an unusable view are counted in their cells, but apart from the others. They don't
@@ -106,3 +111,11 @@ There are none.
   with `full` too. If that gives a calibration with each of them within the error limit, one first step,
   to run again with `full`, replaces those steps and the line about the first retake. No other run makes
   that second calibration.
+- A usable view is odd if the table without it, run with the same options, gets a calibration with each
+  usable view within the error limit. That run needn't pass.
+- Odd views are looked for if there are at most 20 usable views, and the advice would name views to retake
+  or to check, and not say to run again with `full`. If exactly one is odd, and there's no calibration or
+  it isn't the first retake, the first step is to retake it. That replaces the retakes, the line about the
+  first one, and the step to check corners or add two views. The steps about cells stay.
+- If that step is given and there's no calibration, the last line says that one view doesn't fit the
+  others, whatever the reason was. A FAIL stays a FAIL, with its tables.

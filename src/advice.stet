@@ -1,7 +1,7 @@
 // Says which extra views a camera needs.
 import ./calibration { FittedView, Miss, min_views }
 import ./grid { Cell, Grid }
-import ./inspection { Inspection, Standard, max_focal_doubt }
+import ./inspection { Inspection, Standard, max_focal_doubt, worst_first }
 
 const run_again = "Run again with --distortion full, which fits every view within the limit."
 
@@ -11,12 +11,13 @@ pub fn needed_views(inspection: Inspection, standard: Standard) -> List<Text> {
 
   var steps: List<Text> = if inspection.needs_full {
     [run_again]
+  } else if inspection.odd_view is some(name) {
+    ["Retake {name}: without it, the other views fit within the limit."]
   } else {
-    // A bad view raises the other views' errors too, so the worst comes first.
-    inspection.retakes.sorted_by(view => -view.error).map(view => retake(view, standard))
+    worst_first(inspection.retakes).map(view => retake(view, standard))
   }
 
-  if more_tilts(inspection) is some(step) { steps.push(step) }
+  if inspection.odd_view is none and more_tilts(inspection) is some(step) { steps.push(step) }
 
   for region, cells in by_region(inspection.short_cells, standard.grid) {
     steps.push("Add a view with corners in the {region} of the frame: {place(cells, standard)}.")

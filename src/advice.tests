@@ -181,3 +181,28 @@ test "whichever view is misnumbered, it's the first to retake" {
   expect fit_alone(views[..bad] + views[bad + 1..])
   expect advice_for(views)[0].starts_with("Retake v{bad + 1}:")
 }
+
+// Works out the view to name by the ticket's words, from a whole run without each view.
+test "a view is named as odd exactly when it's the only one, and the usual advice won't do" {
+  (slip, spoiled) = (each(Slip.doubled_columns, :skipped_row), each(1, 2))
+  optics = Optics { fx: 1200.0, fy: 1200.0, k1: -0.1, k2: 0.0, noise: 0.15 }
+  var views = optics.session(good_shots[..each(3, 4, 5)])
+  for edit view in views[..spoiled] { misnumber(edit view, slip) }
+  standard = Standard { ..usual, distortion: Distortion.all[views.size % 2] }
+
+  inspected = inspection.inspect(views, standard)
+  otherwise = needed_views(Inspection { ..inspected, odd_view: none }, standard)
+  odd = views.filter(view => fit_alone(views.filter(other => other.name != view.name), standard))
+  is_named = odd.size == 1
+    and otherwise.any(step => step.starts_with("Retake") or step.starts_with("Check"))
+    and (inspected.outcome is :refused(_, _)
+      or not otherwise[0].starts_with("Retake {odd[0].name}:"))
+
+  expect needed_views(inspected, standard)
+    == if is_named {
+      ["Retake {odd[0].name}: without it, the other views fit within the limit."]
+        + otherwise.filter(step => step.starts_with("Add a view with corners"))
+    } else {
+      otherwise
+    }
+}

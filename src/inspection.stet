@@ -13,6 +13,9 @@ pub const max_focal_doubt = 0.01
 
 pub const default_max_doubt = 2.0
 
+// It takes a calibration for each usable view to find an odd one, so there may be only this many.
+const max_views_to_leave_out = 20
+
 // What a camera is held to. Every cell that isn't optional is required, `max_error` applies to
 // each view, and with the full model `max_doubt` applies to each required cell. `min_share` sets
 // the quota of corners for each required cell.
@@ -43,6 +46,7 @@ pub data Inspection {
   doubts: List<Doubt>,  // With the full model, each required cell that isn't folded has one.
   doubtful_cells: List<Cell>,  // These have a doubt that's over its limit.
   needs_full: Bool,  // The radial model blames views that the full one fits.
+  odd_view: Text?,  // The others fit without this view, so it's retaken in place of `retakes`.
 }
 
 pub fn Inspection.passes(self) -> Bool {
@@ -72,6 +76,16 @@ spec fn is_certain(found: Calibration, cell: Cell, standard: Standard) -> Bool {
   every pixel in standard.grid.area(cell, standard.frame).corners() {
     doubt.at_pixel(found, pixel) <= standard.max_doubt
   }
+}
+
+// Whether a run on the table without this view gets a calibration with each view within the limit.
+spec fn is_odd(name: Str, views: [View], standard: Standard) -> Bool {
+  calibration.calibrate(
+    screening.screen(views.filter(view => view.name != name), standard.frame).usable,
+    standard.frame,
+    standard.distortion,
+    standard.max_error,
+  ) is :calibrated(found) and every view in found.views { view.error <= standard.max_error }
 }
 
 pub fn inspect(views: [View], standard: Standard) -> Inspection {
@@ -178,16 +192,31 @@ pub fn inspect(views: [View], standard: Standard) -> Inspection {
   }
 
   // A run with the full model is advised exactly when it would clear the views that are blamed.
-  spec blames_views = standard.distortion == :radial
-    and (not result.retakes.is_empty() or result.outcome is :refused(:rests_on_misfits(_), _))
+  spec blames_views =
+    not result.retakes.is_empty() or result.outcome is :refused(:rests_on_misfits(_), _)
   claim result.needs_full
     == (blames_views
+      and standard.distortion == :radial
       and calibration.calibrate(result.screened.usable, standard.frame, :full, standard.max_error)
         is :calibrated(found)
       and every view in found.views { view.error <= standard.max_error })
 
+  // The others are said to fit without a view only if they do, and only of the one such view.
+  claim if result.odd_view is some(name) {
+    is_odd(name, views, standard) and every each in result.screened.usable {
+      if is_odd(each.view.name, views, standard) { each.view.name == name }
+    }
+  }
+
+  claim if result.odd_view is not none {
+    blames_views and not result.needs_full and result.screened.usable.size <= 20
+  }
+
   // No other run spends the time to find out.
   claim if not blames_views { calibration.calibrate.calls.size == 1 }
+  claim if standard.distortion == :full and result.screened.usable.size > 20 {
+    calibration.calibrate.calls.size == 1
+  }
 
   screened = screening.screen(views, standard.frame)
   outcome =
@@ -203,8 +232,17 @@ pub fn inspect(views: [View], standard: Standard) -> Inspection {
   unfolded = required.filter(cell => not folded_cells.has(cell))
   (doubts, doubtful_cells) = judge_doubts(unfolded, outcome, standard)
   is_blaming = not retakes.is_empty() or outcome is :refused(:rests_on_misfits(_), _)
-  needs_full =
-    standard.distortion == :radial and is_blaming and full_model_fits(screened.usable, standard)
+  needs_full = standard.distortion == :radial
+    and is_blaming
+    and all_fit(screened.usable, Standard { ..standard, distortion: :full })
+
+  odd_view = if is_blaming and not needs_full and screened.usable.size <= max_views_to_leave_out {
+    first_retake = if outcome is :calibrated(_) { worst_first(retakes).first()?.name } else { none }
+    only_odd_view(screened.usable, first_retake, views, standard)
+  } else {
+    none
+  }
+
   Inspection {
     screened,
     outcome,
@@ -217,12 +255,48 @@ pub fn inspect(views: [View], standard: Standard) -> Inspection {
     doubts,
     doubtful_cells,
     needs_full,
+    odd_view,
   }
 }
 
-fn full_model_fits(usable: [Usable], standard: Standard) -> Bool {
-  calibration.calibrate(usable, standard.frame, :full, standard.max_error) is :calibrated(found)
+// A bad view raises the other views' errors too, so the worst is the first to retake.
+pub fn worst_first(retakes: [FittedView]) -> List<FittedView> {
+  retakes.sorted_by(view => -view.error)
+}
+
+fn all_fit(usable: [Usable], standard: Standard) -> Bool {
+  calibration.calibrate(usable, standard.frame, standard.distortion, standard.max_error)
+      is :calibrated(found)
     and found.views.all(view => standard.allows(view))
+}
+
+// Returns the usable view without which the others fit, if there's just one and it isn't `known`.
+fn only_odd_view(usable: [Usable], known: Text?, views: [View], standard: Standard) -> Text? {
+  claim if result is some(name) {
+    is_odd(name, views, standard) and every each in usable {
+      if is_odd(each.view.name, views, standard) { each.view.name == name }
+    }
+  }
+
+  // That one is the likeliest, and trying it first saves a calibration for each of the rest.
+  if known is some(name) and others_fit(name, views, standard) { return none }
+
+  var odd: Text? = none
+  for each in usable {
+    if not others_fit(each.view.name, views, standard) { continue }
+    if odd is not none { return none }
+    odd = each.view.name
+  }
+
+  odd
+}
+
+// The others are screened afresh, since a copy of this view would then be usable.
+fn others_fit(name: Str, views: [View], standard: Standard) -> Bool {
+  claim result == is_odd(name, views, standard)
+
+  others = views.filter(view => view.name != name)
+  all_fit(screening.screen(others, standard.frame).usable, standard)
 }
 
 // Returns these cells' doubts, and the cells whose doubt is over the limit.

@@ -177,3 +177,27 @@ test "the quota changes nothing but which cells are short" {
   expect strict.short_cells.size > plain.short_cells.size
   expect Inspection { ..strict, quota: 1, short_cells: plain.short_cells } == plain
 }
+
+// Returns this many views, and the first has its columns numbered in twos.
+fn with_stretched_view(count: Int) -> List<View> {
+  shots = List.filled_by(count, at => good_shots[at % 6])
+  var views = Optics { fx: 1200.0, fy: 1200.0, k1: -0.1, k2: 0.0, noise: 0.15 }.session(shots)
+  for edit corner in views[0].corners { corner.column *= 2 }
+  views
+}
+
+test "a view isn't odd if a copy would take its place" {
+  views = with_stretched_view(6)
+  expect inspect(views, usual).odd_view == "v1"
+  expect inspect(views + [View { ..views[1], name: "copy" }], usual).odd_view == "v1"
+  expect inspect(views + [View { ..views[0], name: "copy" }], usual).odd_view is none
+}
+
+test "no view is named if either of two could go" {
+  var views = Optics {}.session(good_shots)
+  views[1].corners[20].seen.x += 8.0
+  lenient = Standard { ..usual, max_error: 2.0 }
+  usable = screening.screen(views, hd).usable
+  expect only_odd_view(usable, none, views, usual) == "v2"
+  expect only_odd_view(usable, none, views, lenient) is none
+}

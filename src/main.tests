@@ -392,9 +392,11 @@ test "perfect views through a wide lens get that lens, and no retakes" with scen
 
 const misnumbered: [u8] = embed "../test/misnumbered.csv"
 const misnumbered_wide: [u8] = embed "../test/misnumbered-wide.csv"
+const misnumbered_fail: [u8] = embed "../test/misnumbered-fail.csv"
 
 const misnumbered_report: [u8] = embed "../test/misnumbered.out"
 const misnumbered_wide_report: [u8] = embed "../test/misnumbered-wide.out"
+const misnumbered_fail_report: [u8] = embed "../test/misnumbered-fail.out"
 
 test "one misnumbered view is the only one to retake" with scenarios {
   expect_report("--frame 1920x1080", misnumbered, 1, misnumbered_report)
@@ -402,4 +404,8 @@ test "one misnumbered view is the only one to retake" with scenarios {
 
 test "so it is through a wide lens, and an empty cell is still named" with scenarios {
   expect_report("--frame 1920x1080", misnumbered_wide, 1, misnumbered_wide_report)
+}
+
+test "a camera with an odd view and a lens still fails, with its tables" with scenarios {
+  expect_report("--frame 1920x1080", misnumbered_fail, 1, misnumbered_fail_report)
 }

@@ -37,6 +37,8 @@ fn verdict(inspection: Inspection) -> Str {
   if inspection.passes() { return "PASS" }
   match inspection.outcome {
     :calibrated(_) => "FAIL"
+    :refused(_, _) if inspection.odd_view is not none =>
+      "NO CALIBRATION: one view doesn't fit the others"
     :refused(:too_few_views, _) => "NO CALIBRATION: fewer than three views are usable"
     :refused(:same_way, _) => "NO CALIBRATION: the views all face the same way"
     :refused(:two_ways, _) => "NO CALIBRATION: the views face fewer than three ways"
@@ -220,7 +222,7 @@ fn advice_section(inspection: Inspection, standard: Standard) -> Text {
     text += "  {at + 1}. {printf.replace_control_chars(step)}\n"
   }
 
-  if inspection.retakes.size > 1 and not inspection.needs_full {
+  if inspection.retakes.size > 1 and not inspection.needs_full and inspection.odd_view is none {
     text += "  Start with the first retake, since one bad view raises the others' errors.\n"
   }
 

@@ -83,6 +83,20 @@ for line in session(views // 5, steepest=0):
 code, report = calibrate(skipping)
 assert code == 1 and report[-1].startswith("NO CALIBRATION"), report[-20:]
 
+
+def with_doubled_rows(lines, name):
+    cells = [line.split(",", 3) for line in lines]
+    return [f"{view},{column},{int(row) * (2 if view == name else 1)},{position}"
+            for view, column, row, position in cells]
+
+
+# An odd view is looked for among 20 usable views, whatever else the table has, but not among 21.
+code, report = calibrate(with_doubled_rows(session(20, steepest=0.6), "v2") + ["scrap,0,0,9,9\n"])
+assert "  1. Retake v2: without it, the other views fit within the limit." in report, report[-20:]
+assert (code, report[-1]) == (1, "NO CALIBRATION: one view doesn't fit the others"), report[-20:]
+code, report = calibrate(with_doubled_rows(session(21, steepest=0.6), "v2"))
+assert (code, report[-1]) == (1, "NO CALIBRATION: the views don't determine the lens"), report[-20:]
+
 lines = session(views, steepest=0.6, **DECENTERED)
 code, report = calibrate(lines, "--grid", "26x26", "--distortion", "full")
 assert (code, report[-1]) == (0, "PASS"), report[-20:]
