@@ -4,7 +4,6 @@ import parallel as cores
 import vectors { vec2 }
 import ./camera { Distortion, Lens, Pose, Vec3 }
 import ./frame { Frame }
-import ./least_squares
 import ./matrix { Matrix }
 import ./misfits
 import ./outward
@@ -188,10 +187,8 @@ pub fn calibrate(
 // Fits all of these views, and refuses them if they face the same way or don't determine the lens.
 fn fit_and_judge(usable: [Usable], frame: Frame, distortion: Distortion) -> Outcome {
   claim result is not :refused(:too_few_views | :two_ways, _)
-  claim before least_squares.improve(_, _, freedom, _) {
-    freedom == :poses_only or freedom == :lens_and_poses(distortion)
-  }
-
+  claim before refine_each(_, _, terms) { terms == distortion }
+  claim before outward.fit(_, _, _, terms) { terms == distortion }
   claim if result is :calibrated(found) { is_believable(found, usable, frame) }
 
   views = usable.map(each => each.view)
@@ -309,7 +306,7 @@ fn best_fit(
 ) -> (FirstModel, Fit)? {
   var best: (FirstModel, Fit)? = none
   models = first_models(usable, frame)
-  fits = cores.map(models, first => tilt.fit_from(first.lens, views, distortion))
+  fits = refine_each(models, views, distortion)
   for at, first in models { keep_better(edit best, first, fits[at]) }
 
   wide = wide_guess(frame)
@@ -317,6 +314,12 @@ fn best_fit(
   (first, fit) = try best
   keep_better(edit best, first, outward.fit(fit.lens, views, frame, distortion))
   best
+}
+
+fn refine_each(models: [FirstModel], views: [View], distortion: Distortion) -> List<Fit?> {
+  claim identical(result, models.map(first => tilt.fit_from(first.lens, views, distortion)))
+
+  cores.map(models, first => tilt.fit_from(first.lens, views, distortion))
 }
 
 // A later fit wins only if it's clearly better.

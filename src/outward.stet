@@ -30,6 +30,8 @@ const max_k1 = -0.02
 // Returns none unless it finds a wide lens. Views that suit no one lens have many poor fits, and
 // there's nothing to gain by trading one of those for another.
 pub fn fit(first: Lens, views: [View], frame: Frame, distortion: Distortion) -> Fit? {
+  claim before tilt.fit_from(_, _, terms) { terms == distortion }
+
   chosen = sample(views, frame)
   radii = chosen
     .flat_map(view => view.corners.map(corner => radius(corner, frame)))

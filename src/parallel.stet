@@ -20,20 +20,26 @@ pub fn fits_within(
   frame: Frame,
   distortion: Distortion,
 ) -> Bool {
+  claim result
+    == (fits_from(lens, error, usable, distortion)
+      or fits_from(Lens.plain(frame), error, usable, distortion))
+
+  verdicts =
+    cores.map([lens, Lens.plain(frame)], first => fits_from(first, error, usable, distortion))
+  verdicts[0] or verdicts[1]
+}
+
+fn fits_from(first: Lens, error: F64, usable: [Usable], distortion: Distortion) -> Bool {
   claim before least_squares.improve(_, _, freedom, _) { freedom == :lens_and_poses(distortion) }
 
   views = usable.map(each => each.view)
-  squared_error = error * error * F64(views.sum(view => view.corners.size))
-  verdicts = cores.map([lens, Lens.plain(frame)], first => {
-    boards = usable.filter_map(each => Board.of(each.homography, first))
-    if boards.size < views.size { return false }
-    start = Scene.of(first, vec2(0.0, 0.0), boards, views) else return false
-    var budget = Budget.of(views)
-    scene = least_squares.improve(start, views, :lens_and_poses(distortion), edit budget)
-    scene.squared_error <= squared_error
-  })
+  boards = usable.filter_map(each => Board.of(each.homography, first))
+  if boards.size < views.size { return false }
+  start = Scene.of(first, vec2(0.0, 0.0), boards, views) else return false
 
-  verdicts.has(true)
+  var budget = Budget.of(views)
+  scene = least_squares.improve(start, views, :lens_and_poses(distortion), edit budget)
+  scene.squared_error <= error * error * F64(views.sum(view => view.corners.size))
 }
 
 // Distance and size can't be told apart, so all the boards may as well lie in one plane. A place on

@@ -13,6 +13,10 @@ const sure = 5.0
 // Gives each board the pose that it would have through this lens, and refines the whole fit from
 // there. Returns none if some board has no such pose.
 pub fn fit_from(lens: Lens, views: [View], distortion: Distortion) -> Fit? {
+  claim before least_squares.improve(_, _, freedom, _) {
+    freedom == :poses_only or freedom == :lens_and_poses(distortion)
+  }
+
   var poses = List<Pose>()
   for view in views {
     poses.push(try lens.pose_for(try lens.undistorted_mapping(view.corners)))
