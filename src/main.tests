@@ -409,3 +409,13 @@ test "so it is through a wide lens, and an empty cell is still named" with scena
 test "a camera with an odd view and a lens still fails, with its tables" with scenarios {
   expect_report("--frame 1920x1080", misnumbered_fail, 1, misnumbered_fail_report)
 }
+
+test "ignored columns may share a name, and the five that are read may not" with scenarios {
+  lines = three_ways.utf8_lossy().lines()
+  noted = "Note,{lines[0]},note,note\n" + lines[1..].map(line => "a,{line},b,c\n").join("")
+  expect_report("--frame 1920x1080", noted, 0, three_ways_report)
+  with_tool(() => {
+    expect run_command("--frame 1920x1080", input: "view,column,row,x,y,X\nv1,0,0,10,10,20\n")
+      == refused("two columns have the same name, on line 1")
+  })
+}
