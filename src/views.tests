@@ -76,3 +76,48 @@ test "any table reads back, unless it repeats a corner" (lines: List<Line>) {
     }),
   })
 }
+
+const other_names = ["note", "Note", " note", "", "xy", "\"a,b\"", "view 2"]
+type OtherName = Int where 0 <= it < 7
+
+// Returns the views, or the message that refuses the table.
+fn reading(rows: [List<Text>]) -> Text {
+  text = rows.map(row => row.join(",") + "\n").join("")
+  "{parse(text, vga)}" catch e { "{e}" }
+}
+
+test "other columns change nothing, whatever their names and places" (
+  others: List<(OtherName, u8)>,
+) {
+  var rows: List<List<Text>> = [
+    ["y", "View", "column", "row", "x"],
+    ["2", "a", "0", "1", "3.5"],
+    ["4", "\"b,\nc\"", "1", "1", each("5", "left", "700")],
+  ]
+
+  plain = reading(rows)
+  for (name, place) in others {
+    at = Int(place) % (rows[0].size + 1)
+    rows[0].insert(at, other_names[name])
+    for edit row in rows[1..] { row.insert(at, "9") }
+  }
+
+  expect reading(rows) == plain
+}
+
+test "a column that's read can't be named twice, in any case" {
+  name = each("view", "column", "row", "x", "y")
+  again = each("{name}", name.upper_ascii(), " {name} ")
+  expect parse("view,column,row,x,y,{again}\n", vga) fails csv.ParseError {
+    line: 1,
+    kind: :duplicate_column,
+  }
+}
+
+test "a line has to have a cell for each column, even one that's ignored" {
+  row = each("a,0,0,1,1", "a,0,0,1,1,n,n", "a")
+  expect parse("view,column,row,x,y,note\n{row}\n", vga) fails csv.ParseError {
+    line: 2,
+    kind: :wrong_cell_count,
+  }
+}
