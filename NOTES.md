@@ -55,8 +55,8 @@ Each has the answer that the program uses.
 - A corner has to be in the frame (0 ≤ x < width, 0 ≤ y < height), its view has to have a name, and
   no view may give the same column and row twice. Otherwise the whole table is refused.
 - Columns and rows run from 0 to 65535, and a frame's sides from 1 to 1,000,000 pixels.
-- The table's columns may come in any order and case, others are ignored, and a view's lines needn't
-  be together.
+- The table's columns may come in any order and case, and a view's lines needn't be together. Other
+  columns are ignored, even if they share a name. One of the five that's named twice refuses the table.
 - A corner on the line between two cells is in the one to the right, or below.
 - A view is unusable if it has fewer than 6 corners, all or all but one of them are on one line of
   the board, its mapping misses them by over 10% of their spread, the board is tilted more than about

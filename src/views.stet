@@ -26,6 +26,38 @@ data Record { view: Text, column: u16, row: u16, x: F64, y: F64 }
 
 Record is csv.Csv
 
+// `places` says which of the table's `width` columns are read, and `names` is a line of their
+// names.
+data Header { width: Int, places: List<Int>, names: Text }
+
+fn Header.of(cells: [Text], line: Size) -> Header {
+  wanted = csv.column_names<Record>()
+  var places = List<Int>(), names = List<Text>()
+  for at, cell in cells {
+    name = cell.trim().lower_ascii()
+    if not wanted.has(name) { continue }
+    if names.has(name) { fail csv.ParseError { line, kind: :duplicate_column } }
+    places.push(at)
+    names.push(name)
+  }
+
+  if names.size < wanted.size { fail BadLine { line: 1, problem: :bad_header } }
+  Header { width: cells.size, places, names: "{names.join(",")}\n" }
+}
+
+// Decodes the cells that are read as a table of their own, so that a bad one's column is named.
+fn Header.decode(self, cells: [Text], line: Size) -> Record {
+  if cells.size != @width { fail csv.ParseError { line, kind: :wrong_cell_count } }
+
+  var table = copy @names
+  csv.add_exact_row(edit table, @places.map(at => cells[at]), ',')
+  var reader = csv.named_reader(table, ',')
+  if not reader.next() { panic("a row was just written") }
+  reader.decode<Record>(csv.RecordOptions { trim_cells: true }) catch e {
+    fail csv.RecordError { ..e, line }
+  }
+}
+
 // Returns the corner's position on the board, in squares. A square's real size has no effect on the
 // lens parameters.
 pub fn Corner.on_board(self) -> Point { vec2(F64(@column), F64(@row)) }
@@ -73,12 +105,10 @@ pub fn parse(text: Str, frame: Frame) -> List<View> {
     }
   }
 
-  var reader = csv.named_reader(text, ',')
-  proof csv.table_splits_at_first_record(reader.names, csv.without_bom(text, true), ',')
-  reader.rename_columns(name => name.trim().lower_ascii())
-  if not csv.column_names<Record>().all(name => reader.names.has(name)) {
-    fail BadLine { line: 1, problem: :bad_header }
-  }
+  // A named reader would refuse two ignored columns that have the same name.
+  var reader = csv.reader(text, ',')
+  if not reader.next() { fail BadLine { line: 1, problem: :bad_header } }
+  header = Header.of(reader.row, reader.line)
 
   var corners_by_view = Map<Text, List<Corner>>(), known = Set<(Text, u16, u16)>()
   while reader.next() {
@@ -95,8 +125,7 @@ pub fn parse(text: Str, frame: Frame) -> List<View> {
     }
 
     line = reader.line
-    Record { view, column, row, x, y } =
-      reader.decode<Record>(csv.RecordOptions { trim_cells: true })
+    Record { view, column, row, x, y } = header.decode(reader.row, line)
     seen = vec2(x, y)
     if view.is_empty() { fail BadLine { line, problem: :unnamed_view } }
     if not frame.contains(seen) { fail BadLine { line, problem: :outside_frame } }
