@@ -46,7 +46,7 @@ Each has the answer that the program uses.
   that changes a board's perspective can still pass for a tilt. A rolling shutter behind strong barrel
   distortion does so in about 1 of 1,000 simulated sessions.
 - Two pictures of a board that hasn't moved are two views, unless their positions are exactly the same.
-  So a copy that's rounded differently counts too, and can be the third view.
+  So a copy that's rounded differently counts too, though it adds no direction.
 - An error that's under the limit doesn't fail a camera, even if it's more than the noise explains. So
   with a board that's slightly bowed, misprinted or moving, a camera can pass with a focal length that's
   several percent out. A tighter `--max-error` catches more of those.

@@ -4,13 +4,22 @@ Recovers a camera's focal length and lens distortion from checkerboard corners, 
 views are needed. It estimates each view's perspective mapping, derives a first camera model by
 Zhang's method, and refines that together with the distortion and the board's poses.
 
+## Taking the pictures
+- **Lock the focus,** and the zoom, before the first view. Refocusing changes the focal length.
+- **Tilt the board three ways,** by about 30 degrees: say to the left, to the right and upward. There's
+  no calibration unless three boards are each at least 10 degrees from the other two. Moving the board or
+  spinning it in its own plane doesn't count.
+- Use a flat, true board, and hold it still. Take six views or more, some near the middle of the frame
+  and some out to its corners.
+
 ## Running it
     stet build
     tmp/main --frame 1280x720 examples/six-views.csv
 
 The input is a CSV table, from a file or standard input, with a line for each corner. `column` and
 `row` number the corner on the board, and `x` and `y` are pixels from the picture's top left. A view
-may show just part of the board. The squares' size doesn't matter.
+may show just part of the board. The squares' size doesn't matter. Other columns are ignored, whatever
+their names.
 
     view,column,row,x,y
     middle,0,0,428.84,208.66
@@ -67,6 +76,20 @@ An error is the root mean square distance from the corners to where the model pu
 puts a point (X, Y, Z) at (cx + fx·u·d, cy + fy·v·d), where u = X/Z, v = Y/Z, r² = u² + v² and
 d = 1 + k1·r² + k2·r⁴. [NOTES.md](NOTES.md) says exactly what makes a view usable and a camera pass.
 
+## When one view spoils the rest
+A misnumbered view can bend the fit until good views have larger errors than its own. So before it
+blames any of up to 20 usable views, the command tries the table without each one. If the others fit
+without just one, and that isn't already the first retake of a `FAIL`, it's the only retake:
+
+    tmp/main --frame 1920x1080 test/misnumbered.csv
+
+```
+Views needed
+  1. Retake v7: without it, the other views fit within the limit.
+
+NO CALIBRATION: one view doesn't fit the others
+```
+
 ## A quota for each cell
 Timid views that barely reach the outer cells can pass, with a lens that's several pixels out there.
 `--min-share` asks for more than one corner in each required cell. **Start with `--min-share 10`.**
@@ -111,9 +134,7 @@ camera, and the advice says where to add a view. These views fail in all four co
 
 ## How sure it is
 The rules for passing are proved, but the measurements that they judge are only tested. **So a camera can
-pass with the wrong lens.** In simulation, a very wide lens has passed with a focal length that's 11% out,
-from perfect views. A domed board that always faced the same way has passed 26% out.
-[REVIEWS.md](REVIEWS.md) has both.
+pass with the wrong lens,** as [Known gaps](#known-gaps) says.
 
 **Proved,** for every run that prints a whole report:
 
@@ -129,6 +150,7 @@ from perfect views. A domed board that always faced the same way has passed 26% 
 | A camera passes exactly when it has a calibration, both focal lengths' standard errors are within 1%, no usable view is over the error limit, and every required cell is good. A good cell isn't short, and isn't *folded* (partly out of the fitted lens's reach). With `full`, its doubt is within the limit too. | Working out the errors, the standard errors and which cells are folded. |
 | With `full`, a camera never passes while the doubt at a corner pixel of a required cell is over the limit. | Finding those pixels, and working out their doubts. |
 | The advice says to run again with `full` only if `full` calibrates the same usable views with each one within the limit. | That it says so when, and only when, `radial` would blame views, and that no other run spends time trying `full`. |
+| A view is picked as the odd one only if the table without it gets a calibration with each usable view within the limit, and that's so of no other usable view. | That the advice and the last line name that view, and that one is picked whenever it should be. |
 | The report's last line is `PASS`, and the exit code is 0, exactly when the camera passes. | That no other line says `PASS`. |
 
 The rest of what's printed is only tested. That's the lens's numbers, the views' errors, the lines under
@@ -138,24 +160,59 @@ the map, and the advice, including that it names every view and cell that's at f
 there's no calibration unless all of these hold:
 - Each usable view's mapping misses by at most 10% of its corners' spread, and isn't edge-on. For a
   very wide lens, that may be after its distortion is taken out. Measuring those is only tested.
-- Two of the boards, as they were fitted, are at least 10 degrees from parallel.
+- Three of the boards, as they were fitted, are each at least 10 degrees from the other two.
 - The principal point is in the frame, and both focal lengths' standard errors are within 4%.
-- Some of the usable views, fitted by themselves, pass those checks with no misfit among them. A *misfit*
-  is a view whose error is far above the median view's, or above what its noise explains. Working out
-  that median and that noise is only tested.
+- Some of the usable views, fitted by themselves, pass those checks with no misfit among them, though
+  they need only two directions. A *misfit* is a view whose error is far above the median view's, or above
+  what its noise explains. Working out that median and that noise is only tested.
 
-**Only tested:** that good views get a calibration, that views which really face the same way get none,
-and that the fitted lens is the true one. The tests photograph boards through known lenses, and expect
-those lenses back within their standard errors. They expect no calibration from parallel boards, even
-with a misplaced corner, misnumbered rows or a rolling shutter. With `full` they do the same through
-decentered lenses, for plain parallel boards and a rolling shutter, and compare the doubts with the
-scatter of repeated sessions. No real camera has been tried, and these gaps are known:
-- The fit can miss the best lens, if the lens is very wide or long. It may then blame good views, or
-  pass with standard errors that are far too small.
-- The safeguard against parallel boards is statistical. A board that isn't flat, or a rolling shutter,
-  can get past it.
-- The standard errors and doubts count only random noise, and not a board that's bowed, misprinted or
-  moving. For a long lens they can understate how far out the principal point is.
+**Only tested:** that good views get a calibration, that views which really face fewer than three ways
+get none, and that the fitted lens is the true one. The tests photograph boards through known lenses,
+long to very wide, and expect those lenses back within their standard errors. They expect no calibration
+from boards that face two ways, or from parallel ones, even with a dome, a misplaced corner, misnumbered
+rows or a rolling shutter. With `full` they do the same through decentered lenses, for plain parallel
+boards and a rolling shutter, and compare the doubts with the scatter of repeated sessions.
 
 **Checked at run time,** by a panic: indexes, integer overflow, and that a corner is inside the frame
 when it's counted.
+
+## Known gaps
+No real camera has been tried. The figures come from simulations, most of them in
+[REVIEWS.md](REVIEWS.md).
+
+**The board and the camera.** Standard errors and doubts count only random noise.
+- A bowed, misprinted or moving board can pass, with a focal length that's 3% to 5% out. A tighter
+  `--max-error` catches more of those.
+- A camera that refocuses between views can pass, sometimes over 1.5% out.
+- `radial` can pass a decentered lens without a word, with a principal point that's 27 px out.
+- A long lens can pass with a principal point that's over 100 px out, which its standard error may
+  understate. The fit can also miss the best lens if it's long, and then blame good views.
+- Pixels that aren't square, by over 10%, can cost good views their calibration. More views help.
+- The advice to run again with `full` can clear a bad view, such as one that a rolling shutter has
+  sheared. The tangential terms then come out wrong.
+
+**Three ways.**
+- The directions are the fitted ones, so a bad view or a rolling shutter can still pass for a tilt. With
+  one sheared view among boards that faced two ways, 1 of 500 sessions got a lens, 60% out, and it failed.
+  None did of 1,000 domed sessions, or of 500 parallel ones behind a rolling shutter.
+- A third direction that's barely 10 degrees from another adds little. Through a slightly decentered
+  lens, such views have passed 3.4% out.
+- A picture that's given again with different rounding counts as another view, and its corners count
+  again. It adds no direction.
+
+**Wide lenses.** Of 1,500 six-view sessions at 750 to 1,100 px on a frame of 1920x1080, each that had
+usable views facing three ways got the true lens.
+- The fit is still a search. It missed the best lens in up to 6 of 1,000 harsher sessions, with as few as
+  three views, focal lengths down to 550 px, and decentering. It may then blame good views, or give a
+  wrong lens with standard errors that are too small.
+- The extra search for a wide lens supposes about square pixels.
+- A good board at the very edge can be squeezed so much that it's listed as unusable.
+
+**One bad view.** A good view can still be the first retake if there are over 20 usable views, if two
+are bad, if the table has a copy of the bad one, or if the rest don't face three ways without it. Trying
+20 views of a large board can take half a minute.
+
+**Long sessions.** On four cores, 2,000 clean views of a 9x6 board take 1 to 8 seconds, which
+`PROGRAM=tmp/main slow/speed.py` measures. To keep to that, a long session gives up sooner on a slow
+start. That can change which first model is shown, or the reason given for views that barely determine
+the lens. Beyond 2,000 views that face just two ways, the time grows with the cube of their number.
