@@ -177,16 +177,16 @@ boards and a rolling shutter, and compare the doubts with the scatter of repeate
 when it's counted.
 
 ## Known gaps
-No real camera has been tried. The figures come from simulations, most of them in
-[REVIEWS.md](REVIEWS.md).
+No real camera has been tried. The figures come from simulations.
 
 **The board and the camera.** Standard errors and doubts count only random noise.
 - A bowed, misprinted or moving board can pass, with a focal length that's 3% to 5% out. A tighter
   `--max-error` catches more of those.
 - A camera that refocuses between views can pass, sometimes over 1.5% out.
 - `radial` can pass a decentered lens without a word, with a principal point that's 27 px out.
-- A long lens can pass with a principal point that's over 100 px out, which its standard error may
-  understate. The fit can also miss the best lens if it's long, and then blame good views.
+- The principal point's standard error has no limit, and with `radial` nor has the distortion's. A long
+  lens, of 9,000 px on a frame of 1280, can pass with a principal point that's 250 px out, which its
+  standard error may understate. The fit can also miss the best lens if it's long, and then blame good views.
 - Pixels that aren't square, by over 10%, can cost good views their calibration. More views help.
 - The advice to run again with `full` can clear a bad view, such as one that a rolling shutter has
   sheared. The tangential terms then come out wrong.
@@ -194,7 +194,8 @@ No real camera has been tried. The figures come from simulations, most of them i
 **Three ways.**
 - The directions are the fitted ones, so a bad view or a rolling shutter can still pass for a tilt. With
   one sheared view among boards that faced two ways, 1 of 500 sessions got a lens, 60% out, and it failed.
-  None did of 1,000 domed sessions, or of 500 parallel ones behind a rolling shutter.
+  None did of 1,000 domed sessions, or of 500 parallel ones behind a rolling shutter. Behind strong
+  barrel distortion, a rolling shutter has passed for a second direction in about 1 of 1,000 sessions.
 - A third direction that's barely 10 degrees from another adds little. Through a slightly decentered
   lens, such views have passed 3.4% out.
 - A picture that's given again with different rounding counts as another view, and its corners count
