@@ -81,7 +81,7 @@ A misnumbered view can bend the fit until good views have larger errors than its
 blames any of up to 20 usable views, the command tries the table without each one. If the others fit
 without just one, and that isn't already the first retake of a `FAIL`, it's the only retake:
 
-    tmp/main --frame 1920x1080 test/misnumbered.csv
+    tmp/main --frame 1920x1080 test/cases/misnumbered.csv
 
 ```
 Views needed
@@ -99,7 +99,7 @@ quota is PERCENT of that, rounded down, and at least 1. So 295 corners in 12 cel
 40, and of 10 at 41. A required cell that's under the quota is *short*: it fails the camera, and the
 advice asks for a view there. These views pass without the option:
 
-    tmp/main --frame 1280x720 --min-share 10 test/timid.csv
+    tmp/main --frame 1280x720 --min-share 10 test/cases/timid.csv
 
 ```
 Corners in each part of the frame
@@ -130,7 +130,7 @@ the largest standard error, in pixels, that the five terms leave at its four cor
 `worst doubt (px)` is the largest of those, or `-` if there's none. A doubt over `--max-doubt` fails the
 camera, and the advice says where to add a view. These views fail in all four corners of the frame:
 
-    tmp/main --frame 1280x720 --distortion full test/short-of-corners.csv
+    tmp/main --frame 1280x720 --distortion full test/cases/short-of-corners.csv
 
 ## How sure it is
 The rules for passing are proved, but the measurements that they judge are only tested. **So a camera can

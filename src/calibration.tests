@@ -1,12 +1,6 @@
 import random
+import ./fixtures { saved }
 import ./studio { Optics, Shot, between, good_shots, hd }
-
-// In each of these the boards are parallel, and v0 has its rows numbered 0, 2, 4 and so on.
-const three_with_doubled_rows: [u8] = embed "../test/doubled-rows-three.csv"
-const six_with_doubled_rows: [u8] = embed "../test/doubled-rows-six.csv"
-
-// These are four good views, and two more that each have six corners of a distant board.
-const with_distant_scraps: [u8] = embed "../test/distant-scraps.csv"
 
 fn outcome(views: [View], distortion: Distortion = :radial) -> Outcome {
   calibrate(screening.screen(views, hd).usable, hd, distortion, 0.5)
@@ -274,8 +268,9 @@ test "the first board needn't be one of the three" {
 }
 
 test "a stretched view that fits well doesn't give parallel boards a second direction" {
-  table = each(three_with_doubled_rows, six_with_doubled_rows)
-  var usable = screening.screen(views.parse(table.utf8_lossy(), hd), hd).usable
+  // In each of these the boards are parallel, and v0 has its rows numbered 0, 2, 4 and so on.
+  table = saved(each("doubled-rows-three.csv", "doubled-rows-six.csv"))
+  var usable = screening.screen(views.parse(table, hd), hd).usable
   usable.swap(0, each(0..usable.size))
   expect fit_and_judge(usable, hd, :radial) is :calibrated(found)
     and found.views.all(view => view.error < 0.5)
@@ -314,7 +309,8 @@ test "the fit has four starts, and Zhang's comes first" {
 }
 
 test "a scrap of a distant board doesn't spoil good views" {
-  found = calibrated(views.parse(with_distant_scraps.utf8_lossy(), hd))
+  // These are four good views, and two more that each have six corners of a distant board.
+  found = calibrated(views.parse(saved("distant-scraps.csv"), hd))
   expect found.lens.fx.is_near(2555.5, 25.0) and found.views.all(view => view.error < 0.5)
 }
 

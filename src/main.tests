@@ -1,15 +1,12 @@
 // These tests run the real main on a simulated machine.
 import random
 import server/scenarios { CommandResult, run_command, start_command }
+import ./fixtures { saved }
 import ./studio { Optics, good_shots }
 
 const header = "view,column,row,x,y\n"
 
 const six_views: [u8] = embed "../examples/six-views.csv"
-const six_views_report: [u8] = embed "../test/six-views.out"
-
-// These boards are parallel, and one corner of v0 is misplaced.
-const moved_corner: [u8] = embed "../test/moved-corner.csv"
 
 fn with_tool(scene: fn()) {
   scenarios.run(main, autostart: false, files: [("six.csv", six_views)], scene)
@@ -28,96 +25,25 @@ fn refused(message: Str) -> CommandResult {
   CommandResult { exit_code: 2, stderr: "calibrate: {message}\n" }
 }
 
+// Runs the tool on a saved table, and compares all that it prints with a saved report. The report's
+// name starts with its table's, as "bold.share-40" does with "bold".
+fn expect_report(name: Str, options: Str, exit_code: u8) {
+  (table, _) = name.cut('.')
+  with_tool(() => {
+    expect run_command(options, input: saved("{table}.csv"))
+      == CommandResult { exit_code, stdout: saved("{name}.out") }
+  })
+}
+
+// Input, options and output
+
 test "a good camera passes, from a file or from standard input" with scenarios {
   with_tool(() => {
-    passed = CommandResult { stdout: six_views_report.utf8_lossy() }
+    passed = CommandResult { stdout: saved("six-views.out") }
     expect run_command("--frame 1280x720 six.csv") == passed
     expect run_command("--frame 1280x720", input: six_views) == passed
     expect run_command("--frame 1280x720 -", input: six_views) == passed
     expect run_command("--frame 1280x720 --distortion radial six.csv") == passed
-  })
-}
-
-test "empty cells fail a camera, unless they're optional" with scenarios {
-  with_tool(() => {
-    input = example_without("right") + "stray,0,0,1200,700\n"
-    failed = run_command("--frame 1280x720 --optional d1", input: input)
-    expect failed.exit_code == 1 and failed.stdout.ends_with("\nFAIL\n")
-    expect failed.stdout.contains("unusable: it has fewer than 6 corners")
-    expect failed.stdout.contains("""
-            A   B   C      D
-        1  27  19   5    (0)
-        2  24  47  39    [0]
-        3  27  16  10  [0]+1
-      """)
-
-    expect run_command(
-      "--frame 1280x720 --optional D1 --optional D2 --optional D3",
-      input: input,
-    ).exit_code == 0
-    expect run_command("--frame 1280x720 --grid 2x2", input: input).exit_code == 0
-  })
-}
-
-test "the error limit can be tightened" with scenarios {
-  with_tool(() => {
-    failed = run_command("--frame 1280x720 --max-error 0.213 six.csv")
-    expect failed.exit_code == 1
-    expect failed.stdout.contains("0.216  over the limit")
-      and failed.stdout.count("  over the limit\n") == 1
-    expect failed.stdout.contains("Retake bottom-left:") and failed.stdout.count("Retake") == 1
-  })
-}
-
-test "the error limit is half a pixel unless another is given" with scenarios {
-  (shift, error, exit_code) = each((3.7, "0.49", 0), (3.8, "0.50", 1))
-  var session = Optics {}.session(good_shots), input = "{header}"
-  session[1].corners[20].seen.x += shift
-  for view in session {
-    for corner in view.corners {
-      input += "{view.name},{corner.column},{corner.row},{corner.seen.x},{corner.seen.y}\n"
-    }
-  }
-
-  with_tool(() => {
-    by_default = run_command("--frame 1280x720", input: input)
-    expect by_default.stdout.contains("30       {error}")
-    expect by_default.exit_code == exit_code
-    expect by_default == run_command("--frame 1280x720 --max-error 0.5", input: input)
-    expect run_command("--frame 1280x720 --max-error 0.51", input: input).exit_code == 0
-  })
-}
-
-test "two views get a map and their mappings' errors, but no lens" with scenarios {
-  with_tool(() => {
-    two = run_command("--frame 1280x720", input: example_without("-"))
-    expect two.exit_code == 1
-    expect two.stdout.starts_with(
-      "Views      corners  mapping error (px)\n  middle        54               0.588\n"
-    )
-    expect two.stdout.contains("2  [0]  ") and not two.stdout.contains("focal length")
-    expect two.stdout.ends_with("\nNO CALIBRATION: fewer than three views are usable\n")
-    expect run_command("--frame 1280x720", input: header).exit_code == 1
-  })
-}
-
-test "parallel boards with a misplaced corner get no lens, and its view is named" with scenarios {
-  with_tool(() => {
-    spoiled = run_command("--frame 1280x720 --max-error {each(0.5, 100.0)}", input: moved_corner)
-    expect spoiled.exit_code == 1 and not spoiled.stdout.contains("focal length")
-    expect spoiled.stdout.contains("Check the corners of v0, which fit too badly")
-    expect spoiled.stdout.ends_with(
-      "\nNO CALIBRATION: the views that fit well don't determine the lens\n"
-    )
-  })
-}
-
-test "a view's name can't forge a verdict" with scenarios {
-  with_tool(() => {
-    input = six_views.utf8_lossy().replace("leaning", "\"x\nPASS\n\u{1b}[2J\"")
-    failed = run_command("--frame 1280x720 --max-error 0.1", input: input)
-    expect failed.stdout.contains("Views needed\n  1. Retake bottom-left:")
-    expect not failed.stdout.lines().has("PASS") and not failed.stdout.contains("\u{1b}")
   })
 }
 
@@ -142,12 +68,48 @@ test "options that make no sense are refused" with scenarios {
   })
 }
 
+test "the share is a whole number from 1 to 100" with scenarios {
+  with_tool(() => {
+    for share in [
+      "0", "101", "-1", "12.5", "10.0", "1e1", "10%", "ten", "", "99999999999999999999",
+    ] {
+      run = run_command("--frame 1280x720 --min-share={share}", input: saved("two-views.csv"))
+      expect run.exit_code == 2 and run.stdout == ""
+      expect run.stderr.starts_with("calibrate: --min-share")
+    }
+
+    expect run_command("--frame 1280x720 --min-share 1 six.csv").exit_code == 0
+    expect run_command("--frame 1280x720 --grid 1x1 --min-share 100 six.csv").exit_code == 0
+  })
+}
+
 test "bad input is refused, with its line" with scenarios {
   with_tool(() => {
     expect run_command("--frame 640x480 x") == refused(`"x": no such file or folder`)
     expect run_command("--frame 640x480", input: [0xff]) == refused("the table isn't UTF-8 text")
     expect run_command("--frame 640x480", input: "{header}a,0,0,700,1\n")
       == refused("line 2: the corner is outside the frame")
+  })
+}
+
+test "ignored columns may share a name, and the five that are read may not" with scenarios {
+  table = saved("three-ways.csv")
+  lines = table.lines()
+  noted = "Note,{lines[0]},note,note\n" + lines[1..].map(line => "a,{line},b,c\n").join("")
+  with_tool(() => {
+    expect run_command("--frame 1920x1080", input: noted)
+      == CommandResult { stdout: saved("three-ways.out") }
+    expect run_command("--frame 1920x1080", input: "view,column,row,x,y,X\nv1,0,0,10,10,20\n")
+      == refused("two columns have the same name, on line 1")
+  })
+}
+
+test "a view's name can't forge a verdict" with scenarios {
+  with_tool(() => {
+    input = six_views.utf8_lossy().replace("leaning", "\"x\nPASS\n\u{1b}[2J\"")
+    failed = run_command("--frame 1280x720 --max-error 0.1", input: input)
+    expect failed.stdout.contains("Views needed\n  1. Retake bottom-left:")
+    expect not failed.stdout.lines().has("PASS") and not failed.stdout.contains("\u{1b}")
   })
 }
 
@@ -202,115 +164,169 @@ test "views from impossible cameras don't crash the program" (seed: u32) {
   expect_sound_report(table)
 }
 
-const decentered: [u8] = embed "../test/decentered.csv"
-const short_of_corners: [u8] = embed "../test/short-of-corners.csv"
-const one_bad_view: [u8] = embed "../test/one-bad-view.csv"
-const folding: [u8] = embed "../test/folding.csv"
+// The lens
 
-const decentered_full: [u8] = embed "../test/decentered-full.out"
-const decentered_radial: [u8] = embed "../test/decentered-radial.out"
-const short_of_corners_full: [u8] = embed "../test/short-of-corners-full.out"
-const short_of_corners_lenient: [u8] = embed "../test/short-of-corners-lenient.out"
-const one_bad_view_full: [u8] = embed "../test/one-bad-view-full.out"
-const one_bad_view_radial: [u8] = embed "../test/one-bad-view-radial.out"
-const folding_full: [u8] = embed "../test/folding-full.out"
+test "a decentered lens passes with the full model" with scenarios {
+  expect_report("decentered.full", "--frame 5472x3648 --distortion full", exit_code: 0)
+}
 
-fn expect_report(options: Str, input: [u8], exit_code: u8, printed: [u8]) {
+test "perfect views through a wide lens get that lens, and no retakes" with scenarios {
+  (input, focal) = each((saved("wide-850.csv"), 850.0), (saved("wide-950.csv"), 950.0))
   with_tool(() => {
-    expect run_command(options, input: input)
-      == CommandResult { exit_code, stdout: printed.utf8_lossy() }
+    run = run_command("--frame 1920x1080 --distortion {each("radial", "full")}", input: input)
+    for line in run.stdout.lines()[1..3] {
+      expect line.starts_with("  focal length")
+      expect line.words().get(4)?.to_float() is some(found) and found.is_near(focal, 0.5)
+    }
+
+    expect not run.stdout.contains("Retake") and not run.stdout.contains("Run again")
   })
 }
 
-test "a decentered lens passes with the full model" with scenarios {
-  expect_report("--frame 5472x3648 --distortion full", decentered, 0, decentered_full)
+// No calibration
+
+test "two views get a map and their mappings' errors, but no lens" with scenarios {
+  with_tool(() => {
+    two = run_command("--frame 1280x720", input: example_without("-"))
+    expect two.exit_code == 1
+    expect two.stdout.starts_with(
+      "Views      corners  mapping error (px)\n  middle        54               0.588\n"
+    )
+    expect two.stdout.contains("2  [0]  ") and not two.stdout.contains("focal length")
+    expect two.stdout.ends_with("\nNO CALIBRATION: fewer than three views are usable\n")
+    expect run_command("--frame 1280x720", input: header).exit_code == 1
+  })
 }
 
-test "with radial, that lens is told to run again with full" with scenarios {
-  expect_report("--frame 5472x3648", decentered, 1, decentered_radial)
+test "views that face two ways get no calibration, with either distortion" with scenarios {
+  expect_report("two-ways", "--frame 1920x1080", exit_code: 1)
+  expect_report("two-ways-noisy.full", "--frame 1920x1080 --distortion full", exit_code: 1)
 }
 
-test "cells beyond the last corner are doubtful" with scenarios {
-  expect_report("--frame 1280x720 --distortion full", short_of_corners, 1, short_of_corners_full)
+test "noise doesn't get two ways a calibration through a lens with no distortion" with scenarios {
+  with_tool(() => {
+    run = run_command("--frame 1920x1080", input: saved("two-ways-pinhole.csv"))
+    expect run.exit_code == 1
+    expect run.stdout.ends_with("\nNO CALIBRATION: the views face fewer than three ways\n")
+  })
 }
 
-test "optional cells and a higher limit let those views pass" with scenarios {
-  expect_report(
-    "--frame 1280x720 --distortion full --optional A1 --optional A3 --max-doubt 2.5",
-    short_of_corners,
-    0,
-    short_of_corners_lenient,
-  )
+test "one view that faces a third way is enough" with scenarios {
+  expect_report("three-ways", "--frame 1920x1080", exit_code: 0)
 }
 
-test "a bad view is retaken before any doubt is mentioned" with scenarios {
-  expect_report("--frame 1280x720 --distortion full", one_bad_view, 1, one_bad_view_full)
+test "a domed board that always faces the same way gets no calibration" with scenarios {
+  expect_report("domed", "--frame 1920x1080", exit_code: 1)
+}
+
+test "parallel boards with a misplaced corner get no lens, and its view is named" with scenarios {
+  with_tool(() => {
+    input = saved("moved-corner.csv")
+    spoiled = run_command("--frame 1280x720 --max-error {each(0.5, 100.0)}", input: input)
+    expect spoiled.exit_code == 1 and not spoiled.stdout.contains("focal length")
+    expect spoiled.stdout.contains("Check the corners of v0, which fit too badly")
+    expect spoiled.stdout.ends_with(
+      "\nNO CALIBRATION: the views that fit well don't determine the lens\n"
+    )
+  })
+}
+
+// Bad views, and whom to blame
+
+test "the error limit can be tightened" with scenarios {
+  with_tool(() => {
+    failed = run_command("--frame 1280x720 --max-error 0.213 six.csv")
+    expect failed.exit_code == 1
+    expect failed.stdout.contains("0.216  over the limit")
+      and failed.stdout.count("  over the limit\n") == 1
+    expect failed.stdout.contains("Retake bottom-left:") and failed.stdout.count("Retake") == 1
+  })
+}
+
+test "the error limit is half a pixel unless another is given" with scenarios {
+  (shift, error, exit_code) = each((3.7, "0.49", 0), (3.8, "0.50", 1))
+  var session = Optics {}.session(good_shots), input = "{header}"
+  session[1].corners[20].seen.x += shift
+  for view in session {
+    for corner in view.corners {
+      input += "{view.name},{corner.column},{corner.row},{corner.seen.x},{corner.seen.y}\n"
+    }
+  }
+
+  with_tool(() => {
+    by_default = run_command("--frame 1280x720", input: input)
+    expect by_default.stdout.contains("30       {error}")
+    expect by_default.exit_code == exit_code
+    expect by_default == run_command("--frame 1280x720 --max-error 0.5", input: input)
+    expect run_command("--frame 1280x720 --max-error 0.51", input: input).exit_code == 0
+  })
+}
+
+test "with radial, a decentered lens is told to run again with full" with scenarios {
+  expect_report("decentered", "--frame 5472x3648", exit_code: 1)
 }
 
 test "with radial, a view that full wouldn't fit either is retaken" with scenarios {
-  expect_report("--frame 1280x720", one_bad_view, 1, one_bad_view_radial)
+  expect_report("one-bad-view", "--frame 1280x720", exit_code: 1)
 }
 
-test "empty, folded and doubtful cells are named in that order" with scenarios {
-  expect_report("--frame 1280x720 --distortion full", folding, 1, folding_full)
+test "one misnumbered view is the only one to retake" with scenarios {
+  expect_report("misnumbered", "--frame 1920x1080", exit_code: 1)
 }
 
-test "the doubt's limit can be set, and with no required cell there's no doubt" with scenarios {
+test "through a wide lens, a misnumbered view and an empty cell are both named" with scenarios {
+  expect_report("misnumbered-wide", "--frame 1920x1080", exit_code: 1)
+}
+
+test "a camera with an odd view and a lens still fails, with its tables" with scenarios {
+  expect_report("misnumbered-fail", "--frame 1920x1080", exit_code: 1)
+}
+
+// Empty cells and the quota
+
+test "empty cells fail a camera, unless they're optional" with scenarios {
   with_tool(() => {
-    options = "--frame 1280x720 --distortion full"
-    expect run_command("{options} --max-doubt 2.755", input: short_of_corners).exit_code == 1
-    expect run_command("{options} --max-doubt 2.765", input: short_of_corners).exit_code == 0
+    input = example_without("right") + "stray,0,0,1200,700\n"
+    failed = run_command("--frame 1280x720 --optional d1", input: input)
+    expect failed.exit_code == 1 and failed.stdout.ends_with("\nFAIL\n")
+    expect failed.stdout.contains("unusable: it has fewer than 6 corners")
+    expect failed.stdout.contains("""
+            A   B   C      D
+        1  27  19   5    (0)
+        2  24  47  39    [0]
+        3  27  16  10  [0]+1
+      """)
 
-    free = run_command("{options} --grid 1x1 --optional A1", input: short_of_corners)
-    expect free.exit_code == 0 and free.stdout.contains("\n  worst doubt (px)               -\n")
+    expect run_command(
+      "--frame 1280x720 --optional D1 --optional D2 --optional D3",
+      input: input,
+    ).exit_code == 0
+    expect run_command("--frame 1280x720 --grid 2x2", input: input).exit_code == 0
   })
 }
 
-const timid: [u8] = embed "../test/timid.csv"
-const bold: [u8] = embed "../test/bold.csv"
-const with_scrap: [u8] = embed "../test/with-scrap.csv"
-const timid_decentered: [u8] = embed "../test/timid-decentered.csv"
-const two_views: [u8] = embed "../test/two-views.csv"
-
-const timid_10: [u8] = embed "../test/timid-10.out"
-const bold_40: [u8] = embed "../test/bold-40.out"
-const bold_41: [u8] = embed "../test/bold-41.out"
-const with_scrap_30: [u8] = embed "../test/with-scrap-30.out"
-const timid_decentered_15: [u8] = embed "../test/timid-decentered-15.out"
-const two_views_50: [u8] = embed "../test/two-views-50.out"
-
 test "views that barely reach a cell fail a quota" with scenarios {
-  expect_report("--frame 1280x720 --min-share 10", timid, 1, timid_10)
+  expect_report("timid.share-10", "--frame 1280x720 --min-share 10", exit_code: 1)
 }
 
 test "a cell that has just the quota is covered" with scenarios {
-  expect_report("--frame 1280x720 --min-share 40", bold, 0, bold_40)
+  expect_report("bold.share-40", "--frame 1280x720 --min-share 40", exit_code: 0)
 }
 
 test "a cell that's one corner under the quota is short" with scenarios {
-  expect_report("--frame 1280x720 --min-share 41", bold, 1, bold_41)
+  expect_report("bold.share-41", "--frame 1280x720 --min-share 41", exit_code: 1)
 }
 
 test "optional cells count toward the quota, and unusable views don't" with scenarios {
   expect_report(
+    "with-scrap.share-30",
     "--frame 1280x720 --grid 3x3 --optional B1 --min-share 30",
-    with_scrap,
-    1,
-    with_scrap_30,
-  )
-}
-
-test "short cells aren't named again as uncertain" with scenarios {
-  expect_report(
-    "--frame 1280x720 --distortion full --min-share 15",
-    timid_decentered,
-    1,
-    timid_decentered_15,
+    exit_code: 1,
   )
 }
 
 test "the quota holds when there's no calibration" with scenarios {
-  expect_report("--frame 1280x720 --grid 2x2 --min-share 50", two_views, 1, two_views_50)
+  expect_report("two-views.share-50", "--frame 1280x720 --grid 2x2 --min-share 50", exit_code: 1)
 }
 
 test "a share that rounds down to nothing still asks for one corner" with scenarios {
@@ -327,95 +343,43 @@ test "a share that rounds down to nothing still asks for one corner" with scenar
   })
 }
 
-test "the share is a whole number from 1 to 100" with scenarios {
-  with_tool(() => {
-    for share in [
-      "0", "101", "-1", "12.5", "10.0", "1e1", "10%", "ten", "", "99999999999999999999",
-    ] {
-      run = run_command("--frame 1280x720 --min-share={share}", input: two_views)
-      expect run.exit_code == 2 and run.stdout == ""
-      expect run.stderr.starts_with("calibrate: --min-share")
-    }
+// Folds and doubts
 
-    expect run_command("--frame 1280x720 --min-share 1 six.csv").exit_code == 0
-    expect run_command("--frame 1280x720 --grid 1x1 --min-share 100 six.csv").exit_code == 0
+test "cells beyond the last corner are doubtful" with scenarios {
+  expect_report("short-of-corners.full", "--frame 1280x720 --distortion full", exit_code: 1)
+}
+
+test "optional cells and a higher limit let doubtful views pass" with scenarios {
+  expect_report(
+    "short-of-corners.full-lenient",
+    "--frame 1280x720 --distortion full --optional A1 --optional A3 --max-doubt 2.5",
+    exit_code: 0,
+  )
+}
+
+test "the doubt's limit can be set, and with no required cell there's no doubt" with scenarios {
+  with_tool(() => {
+    (options, input) = ("--frame 1280x720 --distortion full", saved("short-of-corners.csv"))
+    expect run_command("{options} --max-doubt 2.755", input: input).exit_code == 1
+    expect run_command("{options} --max-doubt 2.765", input: input).exit_code == 0
+
+    free = run_command("{options} --grid 1x1 --optional A1", input: input)
+    expect free.exit_code == 0 and free.stdout.contains("\n  worst doubt (px)               -\n")
   })
 }
 
-const two_ways: [u8] = embed "../test/two-ways.csv"
-const two_ways_noisy: [u8] = embed "../test/two-ways-noisy.csv"
-const two_ways_pinhole: [u8] = embed "../test/two-ways-pinhole.csv"
-const three_ways: [u8] = embed "../test/three-ways.csv"
-const domed: [u8] = embed "../test/domed.csv"
-
-const two_ways_report: [u8] = embed "../test/two-ways.out"
-const two_ways_noisy_full: [u8] = embed "../test/two-ways-noisy-full.out"
-const three_ways_report: [u8] = embed "../test/three-ways.out"
-const domed_report: [u8] = embed "../test/domed.out"
-
-test "views that face two ways get no calibration, with either distortion" with scenarios {
-  expect_report("--frame 1920x1080", two_ways, 1, two_ways_report)
-  expect_report("--frame 1920x1080 --distortion full", two_ways_noisy, 1, two_ways_noisy_full)
+test "a bad view is retaken before any doubt is mentioned" with scenarios {
+  expect_report("one-bad-view.full", "--frame 1280x720 --distortion full", exit_code: 1)
 }
 
-test "noise doesn't get them one through a lens with no distortion" with scenarios {
-  with_tool(() => {
-    run = run_command("--frame 1920x1080", input: two_ways_pinhole)
-    expect run.exit_code == 1
-    expect run.stdout.ends_with("\nNO CALIBRATION: the views face fewer than three ways\n")
-  })
+test "empty, folded and doubtful cells are named in that order" with scenarios {
+  expect_report("folding.full", "--frame 1280x720 --distortion full", exit_code: 1)
 }
 
-test "one view that faces a third way is enough" with scenarios {
-  expect_report("--frame 1920x1080", three_ways, 0, three_ways_report)
-}
-
-test "a domed board that always faces the same way gets no calibration" with scenarios {
-  expect_report("--frame 1920x1080", domed, 1, domed_report)
-}
-
-const wide_850: [u8] = embed "../test/wide-850.csv"
-const wide_950: [u8] = embed "../test/wide-950.csv"
-
-test "perfect views through a wide lens get that lens, and no retakes" with scenarios {
-  (input, focal) = each((wide_850, 850.0), (wide_950, 950.0))
-  with_tool(() => {
-    run = run_command("--frame 1920x1080 --distortion {each("radial", "full")}", input: input)
-    for line in run.stdout.lines()[1..3] {
-      expect line.starts_with("  focal length")
-      expect line.words().get(4)?.to_float() is some(found) and found.is_near(focal, 0.5)
-    }
-
-    expect not run.stdout.contains("Retake") and not run.stdout.contains("Run again")
-  })
-}
-
-const misnumbered: [u8] = embed "../test/misnumbered.csv"
-const misnumbered_wide: [u8] = embed "../test/misnumbered-wide.csv"
-const misnumbered_fail: [u8] = embed "../test/misnumbered-fail.csv"
-
-const misnumbered_report: [u8] = embed "../test/misnumbered.out"
-const misnumbered_wide_report: [u8] = embed "../test/misnumbered-wide.out"
-const misnumbered_fail_report: [u8] = embed "../test/misnumbered-fail.out"
-
-test "one misnumbered view is the only one to retake" with scenarios {
-  expect_report("--frame 1920x1080", misnumbered, 1, misnumbered_report)
-}
-
-test "so it is through a wide lens, and an empty cell is still named" with scenarios {
-  expect_report("--frame 1920x1080", misnumbered_wide, 1, misnumbered_wide_report)
-}
-
-test "a camera with an odd view and a lens still fails, with its tables" with scenarios {
-  expect_report("--frame 1920x1080", misnumbered_fail, 1, misnumbered_fail_report)
-}
-
-test "ignored columns may share a name, and the five that are read may not" with scenarios {
-  lines = three_ways.utf8_lossy().lines()
-  noted = "Note,{lines[0]},note,note\n" + lines[1..].map(line => "a,{line},b,c\n").join("")
-  expect_report("--frame 1920x1080", noted, 0, three_ways_report)
-  with_tool(() => {
-    expect run_command("--frame 1920x1080", input: "view,column,row,x,y,X\nv1,0,0,10,10,20\n")
-      == refused("two columns have the same name, on line 1")
-  })
+test "short cells aren't named again as uncertain" with scenarios {
+  expect_report(
+    "timid-decentered.full-share-15",
+    "--frame 1280x720 --distortion full --min-share 15",
+    exit_code: 1,
+  )
 }
