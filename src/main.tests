@@ -89,6 +89,12 @@ test "bad input is refused, with its line" with scenarios {
     expect run_command("--frame 640x480", input: [0xff]) == refused("the table isn't UTF-8 text")
     expect run_command("--frame 640x480", input: "{header}a,0,0,700,1\n")
       == refused("line 2: the corner is outside the frame")
+    expect run_command("--frame 1280x720", input: "{header}v1,0,0,10,10\nv1,1,0,1280,10\n")
+      == refused("line 3: the corner is outside the frame")
+
+    noted = "note,view,column,row,x,y,note\na,v1,0,0,10,10,b\na,v1,1,0,left,10,b\n"
+    expect run_command("--frame 1280x720", input: noted)
+      == refused(`x: must be a number, on line 3`)
   })
 }
 
@@ -183,6 +189,15 @@ test "perfect views through a wide lens get that lens, and no retakes" with scen
   })
 }
 
+// Only the second outward fit, from the best lens so far, finds this one.
+test "four views at the edges of a very wide lens get that lens" with scenarios {
+  expect_report("wide-595", "--frame 1920x1080", exit_code: 1)
+}
+
+test "slight tilts fail, with how uncertain the focal length is" with scenarios {
+  expect_report("slight-tilts", "--frame 1280x720", exit_code: 1)
+}
+
 // No calibration
 
 test "two views get a map and their mappings' errors, but no lens" with scenarios {
@@ -196,6 +211,10 @@ test "two views get a map and their mappings' errors, but no lens" with scenario
     expect two.stdout.ends_with("\nNO CALIBRATION: fewer than three views are usable\n")
     expect run_command("--frame 1280x720", input: header).exit_code == 1
   })
+}
+
+test "views that all face the same way get no calibration" with scenarios {
+  expect_report("one-way", "--frame 1280x720", exit_code: 1)
 }
 
 test "views that face two ways get no calibration, with either distortion" with scenarios {
@@ -231,7 +250,16 @@ test "parallel boards with a misplaced corner get no lens, and its view is named
   })
 }
 
+test "a misfit that gives the second direction is retaken and checked" with scenarios {
+  expect_report("second-way-misfit", "--frame 1280x720", exit_code: 1)
+}
+
 // Bad views, and whom to blame
+
+test "each kind of unusable view is listed with its reason, and doesn't stop a pass"
+    with scenarios {
+  expect_report("unusable-views", "--frame 1280x720", exit_code: 0)
+}
 
 test "the error limit can be tightened" with scenarios {
   with_tool(() => {
@@ -268,6 +296,10 @@ test "with radial, a decentered lens is told to run again with full" with scenar
 
 test "with radial, a view that full wouldn't fit either is retaken" with scenarios {
   expect_report("one-bad-view", "--frame 1280x720", exit_code: 1)
+}
+
+test "two bad views are both retaken, the worse one first" with scenarios {
+  expect_report("two-bad-views", "--frame 1280x720", exit_code: 1)
 }
 
 test "one misnumbered view is the only one to retake" with scenarios {
