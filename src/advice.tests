@@ -1,13 +1,9 @@
 import ./camera { Distortion }
-import ./studio { Optics, Shot, good_shots, hd }
-import ./views { View }
-
-const usual = Standard {
-  frame: hd,
-  grid: Grid { columns: 4, rows: 3 },
-  optional: [],
-  max_error: 0.5,
+import ./fixtures { usual }
+import ./studio {
+  Optics, Shot, Slip, good_shots, misnumber, shots_facing, slight_shots, tilted_shots,
 }
+import ./views { View }
 
 fn advice_for(views: [View], standard: Standard = usual) -> List<Text> {
   needed_views(inspection.inspect(views, standard), standard)
@@ -42,7 +38,7 @@ test "it says how many views are missing" {
 
 test "following the advice mends views that face one way, or two" {
   optics = Optics { noise: 0.2 }
-  var level = good_shots.map(shot => Shot { ..shot, yaw: 0.0, pitch: 0.0 })
+  var level = shots_facing(yaw: 0.0, pitch: 0.0)
   level[0].yaw = each(0.0, 30.0)
   expect advice_for(optics.session(level))
     == ["Add two views with the board facing new ways: {two_tilts}."]
@@ -59,15 +55,9 @@ test "the view with two corners swapped is the first to retake" {
 
 test "there's advice exactly when the camera doesn't pass" {
   optics = Optics { noise: each(0.1, 0.3, 0.6), k2: each(0.08, -0.02) }
-  steepness = each(0.0, 0.25, 1.0)
-  shots = good_shots[..each(2, 5, 6)].map(shot => Shot {
-    ..shot,
-    yaw: shot.yaw * steepness,
-    pitch: shot.pitch * steepness,
-  })
-
+  shots = tilted_shots(each(0.0, 0.25, 1.0))
   standard = Standard { ..usual, distortion: each(Distortion.all) }
-  inspected = inspection.inspect(optics.session(shots), standard)
+  inspected = inspection.inspect(optics.session(shots[..each(2, 5, 6)]), standard)
   expect needed_views(inspected, standard).is_empty() == inspected.passes()
 }
 
@@ -82,15 +72,8 @@ test "a retake names the corner that's out of place" {
 }
 
 test "a doubtful focal length is given with its limit" {
-  shots = good_shots.map(shot => Shot {
-    ..shot,
-    yaw: shot.yaw / 4.0,
-    pitch: shot.pitch / 4.0,
-    square: 40.0,
-  })
-
-  [step] =
-    advice_for(Optics { noise: 0.1 }.session(shots)) else panic("only the tilts are at fault")
+  [step] = advice_for(Optics { noise: 0.1 }.session(slight_shots))
+    else panic("only the tilts are at fault")
   expect step.ends_with("The focal length is uncertain by 1.21%, over the limit of 1.00%.")
 }
 
@@ -122,13 +105,7 @@ test "running again replaces the retakes and the views to check, and no other st
 
 test "running again is advised exactly when it clears the views that would be named" {
   optics = Optics { ..studio.decentered, p1: each(0.0, 0.03), noise: each(0.1, 0.35) }
-  steepness = each(0.0, 1.0)
-  var views = optics.session(good_shots.map(shot => Shot {
-    ..shot,
-    yaw: shot.yaw * steepness,
-    pitch: shot.pitch * steepness,
-  }))
-
+  var views = optics.session(tilted_shots(each(0.0, 1.0)))
   views[1].corners[20].seen.x += each(0.0, 6.0)
   standard = Standard { ..usual, max_error: each(0.5, 0.9) }
 
@@ -164,29 +141,18 @@ fn fit_alone(views: [View], standard: Standard = usual) -> Bool {
     and found.views.all(view => view.error <= standard.max_error)
 }
 
-type Slip = doubled_rows | doubled_columns | skipped_row
-
-fn misnumber(edit view: View, slip: Slip) {
-  match slip {
-    :doubled_rows => for edit corner in view.corners { corner.row *= 2 }
-    :doubled_columns => for edit corner in view.corners { corner.column *= 2 }
-    :skipped_row => studio.skip_row(edit view)
-  }
-}
-
 test "whichever view is misnumbered, it's the first to retake" {
   (slip, bad) = (each(Slip.all), each(0..6))
-  var views = Optics { fx: 1200.0, fy: 1200.0, k1: -0.1, k2: 0.0, noise: 0.15 }.session(good_shots)
+  var views = studio.mild.session(good_shots)
   misnumber(edit views[bad], slip)
   expect fit_alone(views[..bad] + views[bad + 1..])
   expect advice_for(views)[0].starts_with("Retake v{bad + 1}:")
 }
 
-// Works out the view to name by the ticket's words, from a whole run without each view.
+// Works out the view to name by hand, from a whole run without each view.
 test "a view is named as odd exactly when it's the only one, and the usual advice won't do" {
   (slip, spoiled) = (each(Slip.doubled_columns, :skipped_row), each(1, 2))
-  optics = Optics { fx: 1200.0, fy: 1200.0, k1: -0.1, k2: 0.0, noise: 0.15 }
-  var views = optics.session(good_shots[..each(3, 4, 5)])
+  var views = studio.mild.session(good_shots[..each(3, 4, 5)])
   for edit view in views[..spoiled] { misnumber(edit view, slip) }
   standard = Standard { ..usual, distortion: Distortion.all[views.size % 2] }
 

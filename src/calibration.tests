@@ -1,6 +1,8 @@
 import random
 import ./fixtures { saved }
-import ./studio { Optics, Shot, between, good_shots, hd }
+import ./studio {
+  Optics, Shot, Slip, between, good_shots, hd, misnumber, shots_facing, slight_shots,
+}
 
 fn outcome(views: [View], distortion: Distortion = :radial) -> Outcome {
   calibrate(screening.screen(views, hd).usable, hd, distortion, 0.5)
@@ -69,14 +71,13 @@ test "any lens is recovered to within its standard errors" {
 
 test "a board that's only moved and spun faces the same way" {
   (yaw, pitch) = each((0.0, 0.0), (30.0, 0.0), (-20.0, 25.0))
-  shots = good_shots.map(shot => Shot { ..shot, yaw, pitch })
+  shots = shots_facing(yaw, pitch)
   optics = each(Optics {}, Optics { noise: 0.2 }, studio.pinhole)
   expect outcome(optics.session(shots)) is :refused(:same_way, _)
 }
 
 test "numbering a board's columns backward doesn't turn it" {
-  var views =
-    Optics { noise: 0.2 }.session(good_shots.map(shot => Shot { ..shot, yaw: 30.0, pitch: 10.0 }))
+  var views = Optics { noise: 0.2 }.session(shots_facing(yaw: 30.0, pitch: 10.0))
   for edit corner in views[1].corners { corner.column = 8 - corner.column }
   expect outcome(views) is :refused(:same_way, _)
 }
@@ -128,51 +129,52 @@ test "a misplaced corner shows in its own view" {
   expect fitted.map(view => view.error > 0.5) == [false, true, false, false, false, false]
 }
 
-type Fault = skipped_row | doubled_rows | moved_corner | two_skipped_rows
-
-// Returns some views of parallel boards, with a fault in the first one or two.
-fn spoiled_parallel_views(fault: Fault, seed: Int) -> List<View> {
-  var rng = random.new(seed)
+fn noisy_parallel_views(edit rng: random.Rng, seed: Int) -> List<View> {
   (yaw, pitch) = (between(edit rng, -25.0, 25.0), between(edit rng, -25.0, 25.0))
   shots = List.filled_by(rng.between(3, 6), _ => random_shot(edit rng, yaw, pitch))
-  var views = Optics { noise: 0.15 }.session(shots, seed)
-  match fault {
-    :skipped_row => studio.skip_row(edit views[0])
-    :doubled_rows => for edit corner in views[0].corners { corner.row *= 2 }
-    :moved_corner => {
-      edit corners = views[0].corners
-      at = rng.below(corners.size)
-      corners[at].seen.x += between(edit rng, 2.0, 30.0)
-    }
-    :two_skipped_rows => for edit view in views[..2] { studio.skip_row(edit view) }
-  }
+  Optics { noise: 0.15 }.session(shots, seed)
+}
 
+// Returns some views of parallel boards, with this slip in the first `count` of them.
+fn misnumbered_parallel_views(slip: Slip, seed: Int, count: Int = 1) -> List<View> {
+  var rng = random.new(seed), views = noisy_parallel_views(edit rng, seed)
+  for edit view in views[..count] { misnumber(edit view, slip) }
   views
 }
 
-test "one bad view doesn't give parallel boards a second direction" {
-  expect outcome(spoiled_parallel_views(each(Fault.all), each(0..8))) is :refused(_, _)
+test "a misnumbered view or two don't give parallel boards a second direction" {
+  (slip, count) = each((Slip.skipped_row, 1), (:doubled_rows, 1), (:skipped_row, 2))
+  expect outcome(misnumbered_parallel_views(slip, each(0..8), count)) is :refused(_, _)
+}
+
+test "a misplaced corner doesn't give parallel boards a second direction" {
+  seed = each(0..8)
+  var rng = random.new(seed), views = noisy_parallel_views(edit rng, seed)
+  at = rng.below(views[0].corners.size)
+  views[0].corners[at].seen.x += between(edit rng, 2.0, 30.0)
+  expect outcome(views) is :refused(_, _)
 }
 
 // A fit of all the views is taken in by each of these sessions.
 test "a bad view that stands out is caught, whatever the error limit" {
-  (fault, seed) = each((Fault.skipped_row, 16), (:skipped_row, 24), (:two_skipped_rows, 69))
-  usable = screening.screen(spoiled_parallel_views(fault, seed), hd).usable
+  (seed, count) = each((16, 1), (24, 1), (69, 2))
+  usable = screening.screen(misnumbered_parallel_views(:skipped_row, seed, count), hd).usable
   expect fit_and_judge(usable, hd, :radial) is :calibrated(_)
   expect calibrate(usable, hd, :radial, each(0.5, 100.0)) is :refused(:rests_on_misfits(names), _)
     and names[0] == "v1"
 }
 
 test "a bad view is caught when the fit has shared its error among the others" {
-  usable = screening.screen(spoiled_parallel_views(:doubled_rows, each(24, 25, 79, 100)), hd).usable
+  usable =
+    screening.screen(misnumbered_parallel_views(:doubled_rows, each(24, 25, 79, 100)), hd).usable
   expect fit_and_judge(usable, hd, :radial) is :calibrated(_)
   expect calibrate(usable, hd, :radial, 0.5) is :refused(:rests_on_misfits(_), _)
 }
 
 // A fit that stops short of the best takes each of these for a calibration.
 test "the best fit isn't taken in by a bad view" {
-  expect outcome(spoiled_parallel_views(:doubled_rows, 54)) is :refused(:same_way, _)
-  expect outcome(spoiled_parallel_views(:doubled_rows, 46)) is :refused(:undetermined, _)
+  expect outcome(misnumbered_parallel_views(:doubled_rows, 54)) is :refused(:same_way, _)
+  expect outcome(misnumbered_parallel_views(:doubled_rows, 46)) is :refused(:undetermined, _)
 }
 
 test "a bad view doesn't take the lens from good ones that face different ways" {
@@ -226,21 +228,14 @@ test "a principal point has to be in the frame" {
 }
 
 test "a focal length that's uncertain by over 4% hasn't been measured" {
-  shots = good_shots.map(shot => Shot {
-    ..shot,
-    yaw: shot.yaw / 4.0,
-    pitch: shot.pitch / 4.0,
-    square: 40.0,
-  })
-
   // The doubt grows in step with the noise.
-  expect 0.039 < calibrated(Optics { noise: 0.34 }.session(shots)).focal_doubt() < 0.04
-  expect outcome(Optics { noise: 0.35 }.session(shots)) is :refused(:undetermined, _)
+  expect 0.039 < calibrated(Optics { noise: 0.34 }.session(slight_shots)).focal_doubt() < 0.04
+  expect outcome(Optics { noise: 0.35 }.session(slight_shots)) is :refused(:undetermined, _)
 }
 
 test "boards face different ways from 10 degrees apart" {
   (yaw, is_same_way) = each((39.9, true), (40.1, false))
-  var shots = good_shots.map(shot => Shot { ..shot, yaw: 30.0, pitch: 0.0 })
+  var shots = shots_facing(yaw: 30.0, pitch: 0.0)
   shots[each(0, 5)].yaw = yaw
   expect (outcome(Optics {}.session(shots)) is :refused(:same_way, _)) == is_same_way
 }
@@ -285,8 +280,7 @@ test "pixels that aren't square are believed only if no one view gives the secon
     (1110.0, 1000.0, false),
   )
   optics = Optics { fx, fy }
-  shots = good_shots.map(shot => Shot { ..shot, yaw: 20.0, pitch: 20.0 })
-    + [Shot { yaw: -25.0, pitch: 10.0 }]
+  shots = shots_facing(yaw: 20.0, pitch: 20.0) + [Shot { yaw: -25.0, pitch: 10.0 }]
 
   // Views that face two ways have no calibration anyway, but that reason comes last.
   expect outcome(optics.session(shots)) is :refused(reason, _)
@@ -379,14 +373,14 @@ test "a copy that lacks a corner doesn't make a third view" {
 }
 
 test "a rolling shutter doesn't tilt boards that all face the camera" {
-  var views = Optics {}.session(good_shots.map(shot => Shot { ..shot, yaw: 0.0, pitch: 0.0 }))
+  var views = Optics {}.session(shots_facing(yaw: 0.0, pitch: 0.0))
   studio.smear(edit views[2], across: -0.03, down: 0.01)
   studio.smear(edit views[3], across: -0.02, down: -0.01)
   expect outcome(views) is :refused(_, _)
 }
 
 test "a rolling shutter doesn't turn parallel boards apart" {
-  var views = Optics {}.session(good_shots.map(shot => Shot { ..shot, yaw: 5.0, pitch: 0.0 }))
+  var views = Optics {}.session(shots_facing(yaw: 5.0, pitch: 0.0))
   studio.smear(edit views[3], across: 0.01, down: -0.03)
   studio.smear(edit views[5], across: 0.06, down: 0.04)
   expect outcome(views) is :refused(_, _)
@@ -401,7 +395,7 @@ test "parallel boards give no calibration, however many are stretched or sheared
   spoiled = rng.between(1, views.size)
   for edit view in views[..spoiled] {
     if seed % 4 == 0 {
-      for edit corner in view.corners { corner.row *= 2 }
+      misnumber(edit view, :doubled_rows)
     } else {
       studio.smear(edit view, across: 0.03 * rng.normal(), down: 0.03 * rng.normal())
     }

@@ -1,4 +1,15 @@
 // What the tests of several modules start from.
+import ./grid { Grid }
+import ./inspection { Standard }
+import ./studio { hd }
+
+// This is what `--frame 1280x720` asks for, with no other option.
+pub const usual = Standard {
+  frame: hd,
+  grid: Grid { columns: 4, rows: 3 },
+  optional: [],
+  max_error: 0.5,
+}
 
 // This has tables of corners, and the reports that they should get. The report on TABLE.csv is
 // TABLE.out, or TABLE.OPTIONS.out if it takes more options than the frame.

@@ -1,13 +1,7 @@
 import vectors { vec2 }
-import ./studio { Optics, Shot, good_shots, hd }
+import ./fixtures { usual }
+import ./studio { Optics, good_shots, hd, misnumber, slight_shots, tilted_shots }
 import ./views { Corner }
-
-const usual = Standard {
-  frame: hd,
-  grid: Grid { columns: 4, rows: 3 },
-  optional: [],
-  max_error: 0.5,
-}
 
 const bottom_right = Cell { column: 3, row: 2 }
 
@@ -59,12 +53,7 @@ test "one bad view fails a camera whose overall error is small" {
 }
 
 test "a view that spoils the whole fit is still named" {
-  var views = Optics {}.session(good_shots.map(shot => Shot {
-    ..shot,
-    yaw: shot.yaw / 4.0,
-    pitch: shot.pitch / 4.0,
-  }))
-
+  var views = Optics {}.session(tilted_shots(0.25))
   views[1].corners[20].seen.x += 90.0
   inspection = inspect(views, usual)
   expect inspection.outcome is :refused(:same_way, _)
@@ -72,14 +61,7 @@ test "a view that spoils the whole fit is still named" {
 }
 
 test "slight tilts give a focal length that's too doubtful to pass" {
-  shots = good_shots.map(shot => Shot {
-    ..shot,
-    yaw: shot.yaw / 4.0,
-    pitch: shot.pitch / 4.0,
-    square: 40.0,
-  })
-
-  inspection = inspect(Optics { noise: 0.25 }.session(shots), usual)
+  inspection = inspect(Optics { noise: 0.25 }.session(slight_shots), usual)
   expect inspection.outcome is :calibrated(_)
   expect inspection.short_cells == [] and inspection.folded_cells == [] and inspection.retakes == []
   expect not inspection.passes()
@@ -178,16 +160,9 @@ test "the quota changes nothing but which cells are short" {
   expect Inspection { ..strict, quota: 1, short_cells: plain.short_cells } == plain
 }
 
-// Returns this many views, and the first has its columns numbered in twos.
-fn with_stretched_view(count: Int) -> List<View> {
-  shots = List.filled_by(count, at => good_shots[at % 6])
-  var views = Optics { fx: 1200.0, fy: 1200.0, k1: -0.1, k2: 0.0, noise: 0.15 }.session(shots)
-  for edit corner in views[0].corners { corner.column *= 2 }
-  views
-}
-
 test "a view isn't odd if a copy would take its place" {
-  views = with_stretched_view(6)
+  var views = studio.mild.session(good_shots)
+  misnumber(edit views[0], :doubled_columns)
   expect inspect(views, usual).odd_view == "v1"
   expect inspect(views + [View { ..views[1], name: "copy" }], usual).odd_view == "v1"
   expect inspect(views + [View { ..views[0], name: "copy" }], usual).odd_view is none

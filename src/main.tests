@@ -1,7 +1,7 @@
 // These tests run the real main on a simulated machine.
 import random
 import server/scenarios { CommandResult, run_command, start_command }
-import ./fixtures { saved }
+import ./fixtures { saved, usual }
 import ./studio { Optics, good_shots }
 
 const header = "view,column,row,x,y\n"
@@ -129,16 +129,9 @@ test "a reader that goes away ends the tool with 141" with scenarios {
 
 // Whatever the table, the program has to end with a report or a message, and never with a panic.
 fn expect_sound_report(table: Str) {
-  standard = Standard {
-    frame: Frame { width: 1280, height: 720 },
-    grid: Grid { columns: 4, rows: 3 },
-    optional: [],
-    max_error: 0.5,
-  }
-
-  parsed = views.parse(table, standard.frame) catch _ { return }
+  parsed = views.parse(table, usual.frame) catch _ { return }
   for distortion in Distortion.all {
-    held_to = Standard { ..standard, distortion }
+    held_to = Standard { ..usual, distortion }
     text = report.render(inspection.inspect(parsed, held_to), held_to)
     expect not text.contains("NaN") and not text.contains(" inf")
   }

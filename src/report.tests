@@ -1,14 +1,8 @@
 import vectors { vec2 }
 import ./coverage { Percent }
-import ./studio { Optics, Shot, good_shots, hd }
+import ./fixtures { usual }
+import ./studio { Optics, Shot, good_shots, shots_facing }
 import ./views { Corner, View }
-
-const usual = Standard {
-  frame: hd,
-  grid: Grid { columns: 4, rows: 3 },
-  optional: [],
-  max_error: 0.5,
-}
 
 fn report_on(views: [View], standard: Standard = usual) -> Text {
   render(inspection.inspect(views, standard), standard)
@@ -83,7 +77,7 @@ fn count_by_hand(views: [View], cell: Cell, grid: Grid) -> Int {
 }
 
 test "a report has one verdict, and a lens only if there's a calibration" {
-  level = good_shots.map(shot => Shot { ..shot, yaw: 0.0, pitch: 0.0 })
+  level = shots_facing(yaw: 0.0, pitch: 0.0)
   (shots, expected) = each(
     (copy good_shots[..], "PASS"),
     (copy good_shots[..3], "FAIL"),

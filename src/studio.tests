@@ -21,6 +21,9 @@ pub data Optics {
 
 pub const pinhole = Optics { k1: 0.0, k2: 0.0 }
 
+// This lens is longer and bends less.
+pub const mild = Optics { fx: 1200.0, fy: 1200.0, k1: -0.1, k2: 0.0, noise: 0.15 }
+
 // It takes all five distortion terms to describe this lens.
 pub const decentered = Optics { k1: -0.27, k2: 0.11, k3: -0.02, p1: 0.006, p2: -0.004 }
 
@@ -90,15 +93,37 @@ pub const good_shots = [
   Shot { yaw: 25.0, pitch: -20.0, spin: -10.0, aim: (1060.0, 560.0) },
 ]
 
+// Returns the good shots, with their tilts multiplied by `steepness`.
+pub fn tilted_shots(steepness: F64) -> List<Shot> {
+  good_shots.map(shot => Shot { ..shot, yaw: shot.yaw * steepness, pitch: shot.pitch * steepness })
+}
+
+// These are tilted so slightly, and are so far off, that they barely measure the focal length.
+pub const slight_shots = tilted_shots(0.25).map(shot => Shot { ..shot, square: 40.0 })
+
+// Returns the good shots, with every board facing this way.
+pub fn shots_facing(yaw: F64, pitch: F64) -> List<Shot> {
+  good_shots.map(shot => Shot { ..shot, yaw, pitch })
+}
+
 // Names the views v1, v2 and so on, and gives each its own noise.
 pub fn Optics.session(self, shots: [Shot], seed: Int = 0) -> List<View> {
   List.filled_by(shots.size, at => @photograph(shots[at], "v{at + 1}", seed * shots.size + at))
 }
 
-// Numbers the rows 0, 1, 2, 4, 5 and 6, as a careless hand or detector might.
-pub fn skip_row(edit view: View) {
+// The ways that a careless hand or detector might number a board's corners.
+pub type Slip =
+  | doubled_rows     // 0, 2, 4 and so on
+  | doubled_columns  // the same
+  | skipped_row      // 0, 1, 2, 4, 5 and 6
+
+pub fn misnumber(edit view: View, slip: Slip) {
   for edit corner in view.corners {
-    if corner.row >= 3 { corner.row += 1 }
+    match slip {
+      :doubled_rows => corner.row *= 2
+      :doubled_columns => corner.column *= 2
+      :skipped_row => if corner.row >= 3 { corner.row += 1 }
+    }
   }
 }
 
