@@ -1,4 +1,5 @@
 import random
+import ./draws
 import ./fixtures { saved }
 import ./studio {
   Optics, Shot, Slip, between, good_shots, hd, misnumber, shots_facing, slight_shots,
@@ -6,31 +7,6 @@ import ./studio {
 
 fn outcome(views: [View], distortion: Distortion = :radial) -> Outcome {
   calibrate(screening.screen(views, hd).usable, hd, distortion, 0.5)
-}
-
-// These run from a wide lens with strong barrel distortion to a long one with some pincushion.
-fn random_optics(edit rng: random.Rng) -> Optics {
-  fx = 600.0 * between(edit rng, 0.0, 1.5).exp()
-  k1 = between(edit rng, -0.35, 0.1)
-  Optics {
-    fx,
-    fy: fx * between(edit rng, 0.99, 1.01),
-    cx: between(edit rng, 600.0, 680.0),
-    cy: between(edit rng, 330.0, 390.0),
-    k1,
-    k2: k1 * k1 * between(edit rng, 0.6, 1.0),
-    noise: between(edit rng, 0.0, 0.5),
-  }
-}
-
-fn random_shot(edit rng: random.Rng, yaw: F64, pitch: F64) -> Shot {
-  Shot {
-    yaw,
-    pitch,
-    spin: between(edit rng, -180.0, 180.0),
-    aim: (between(edit rng, 200.0, 1080.0), between(edit rng, 150.0, 570.0)),
-    square: between(edit rng, 30.0, 70.0),
-  }
 }
 
 fn calibrated(views: [View], distortion: Distortion = :radial) -> Calibration {
@@ -56,8 +32,8 @@ test "a copy or a scrap doesn't make a third view" {
 test "any lens is recovered to within its standard errors" {
   seed = each(0..60)
   var rng = random.new(seed)
-  optics = random_optics(edit rng)
-  shots = good_shots.map(shot => random_shot(edit rng, shot.yaw, shot.pitch))
+  optics = draws.random_optics(edit rng)
+  shots = draws.scattered_shots(edit rng)
   Calibration { lens, standard_errors, error, .. } = calibrated(optics.session(shots, seed))
   expect error <= 1.6 * optics.noise
   expect standard_errors.fx < 0.015 * optics.fx and standard_errors.fy < 0.015 * optics.fy
@@ -82,14 +58,24 @@ test "numbering a board's columns backward doesn't turn it" {
   expect outcome(views) is :refused(:same_way, _)
 }
 
+// Returns what some parallel boards look like through this lens. With an even seed they face it.
+fn parallel_views(optics: Optics, edit rng: random.Rng, seed: Int) -> List<View> {
+  steepest = if seed % 2 == 0 { 0.0 } else { 35.0 }
+  optics.session(draws.parallel_shots(edit rng, steepest, max_count: 8), seed)
+}
+
 test "parallel boards give no calibration, through any lens" {
   seed = each(0..60)
   var rng = random.new(seed)
-  optics = random_optics(edit rng)
-  steepest = if seed % 2 == 0 { 0.0 } else { 35.0 }
-  (yaw, pitch) = (between(edit rng, -steepest, steepest), between(edit rng, -steepest, steepest))
-  shots = List.filled_by(rng.between(3, 8), _ => random_shot(edit rng, yaw, pitch))
-  expect outcome(optics.session(shots, seed)) is :refused(_, _)
+  optics = draws.random_optics(edit rng)
+  expect outcome(parallel_views(optics, edit rng, seed)) is :refused(_, _)
+}
+
+test "with all the terms, parallel boards give no calibration through a decentered lens" {
+  seed = each(0..40)
+  var rng = random.new(seed)
+  optics = draws.random_decentered_optics(edit rng)
+  expect outcome(parallel_views(optics, edit rng, seed), :full) is :refused(_, _)
 }
 
 // Each of these sessions once got a calibration, since some of its boards' tilts were misread.
@@ -106,10 +92,9 @@ test "many small or noisy parallel boards give no calibration" {
   )
 
   var rng = random.new(seed)
-  plain = random_optics(edit rng)
+  plain = draws.random_optics(edit rng)
   optics = Optics { ..plain, fx: plain.fx * zoom, fy: plain.fy * zoom, noise: plain.noise * noise }
-  (yaw, pitch) = (between(edit rng, -25.0, 25.0), between(edit rng, -25.0, 25.0))
-  var shots = List.filled_by(rng.between(3, 40), _ => random_shot(edit rng, yaw, pitch))
+  var shots = draws.parallel_shots(edit rng, steepest: 25.0, max_count: 40)
   for edit shot in shots { shot.square /= distance }
   expect outcome(optics.session(shots, seed)) is :refused(_, _)
 }
@@ -130,8 +115,7 @@ test "a misplaced corner shows in its own view" {
 }
 
 fn noisy_parallel_views(edit rng: random.Rng, seed: Int) -> List<View> {
-  (yaw, pitch) = (between(edit rng, -25.0, 25.0), between(edit rng, -25.0, 25.0))
-  shots = List.filled_by(rng.between(3, 6), _ => random_shot(edit rng, yaw, pitch))
+  shots = draws.parallel_shots(edit rng, steepest: 25.0, max_count: 6)
   Optics { noise: 0.15 }.session(shots, seed)
 }
 
@@ -343,10 +327,10 @@ fn expect_as_good_as_true_lens(exact: [View], noise: F64, edit rng: random.Rng) 
 
 test "a fit is as good as the true lens, with boards of any size" {
   var rng = random.new(each(0..60))
-  plain = random_optics(edit rng)
+  plain = draws.random_optics(edit rng)
   zoom = between(edit rng, 1.0, 3.0)
   optics = Optics { ..plain, fx: plain.fx * zoom, fy: plain.fy * zoom, noise: 0.0 }
-  var shots = good_shots.map(shot => random_shot(edit rng, shot.yaw, shot.pitch))
+  var shots = draws.scattered_shots(edit rng)
   for edit shot in shots[4..] { shot.square = between(edit rng, 8.0, 30.0) }
   var session = optics.session(shots)
   for edit view in session[4..] {
@@ -361,7 +345,7 @@ test "a fit is as good as the true lens, out to the edge of a wide one" {
   focal = between(edit rng, 520.0, 650.0)
   k1 = between(edit rng, -0.3, -0.2)
   optics = Optics { fx: focal, fy: focal, k1, k2: k1 * k1 * between(edit rng, 0.7, 1.0) }
-  var shots = good_shots[..4].map(shot => random_shot(edit rng, shot.yaw, shot.pitch))
+  var shots = good_shots[..4].map(shot => draws.random_shot(edit rng, shot.yaw, shot.pitch))
   shots[rng.below(4)].aim = (between(edit rng, -100.0, 50.0), between(edit rng, 0.0, 150.0))
   expect_as_good_as_true_lens(optics.session(shots), noise: 0.2, edit rng)
 }
@@ -389,15 +373,14 @@ test "a rolling shutter doesn't turn parallel boards apart" {
 test "parallel boards give no calibration, however many are stretched or sheared" {
   seed = each(0..100)
   var rng = random.new(seed)
-  (yaw, pitch) = (between(edit rng, -25.0, 25.0), between(edit rng, -25.0, 25.0))
-  shots = List.filled_by(rng.between(3, 8), _ => random_shot(edit rng, yaw, pitch))
-  var views = random_optics(edit rng).session(shots, seed)
+  shots = draws.parallel_shots(edit rng, steepest: 25.0, max_count: 8)
+  var views = draws.random_optics(edit rng).session(shots, seed)
   spoiled = rng.between(1, views.size)
   for edit view in views[..spoiled] {
     if seed % 4 == 0 {
       misnumber(edit view, :doubled_rows)
     } else {
-      studio.smear(edit view, across: 0.03 * rng.normal(), down: 0.03 * rng.normal())
+      draws.smear_at_random(edit view, edit rng)
     }
   }
 
@@ -405,20 +388,11 @@ test "parallel boards give no calibration, however many are stretched or sheared
     is :refused(_, _)
 }
 
-fn random_decentered_optics(edit rng: random.Rng) -> Optics {
-  Optics {
-    ..random_optics(edit rng),
-    k3: between(edit rng, 0.0, 0.04),
-    p1: between(edit rng, -0.02, 0.02),
-    p2: between(edit rng, -0.02, 0.02),
-  }
-}
-
 test "with all the terms, a decentered lens is recovered to within its standard errors" {
   seed = each(0..40)
   var rng = random.new(seed)
-  optics = random_decentered_optics(edit rng)
-  shots = good_shots.map(shot => random_shot(edit rng, shot.yaw, shot.pitch))
+  optics = draws.random_decentered_optics(edit rng)
+  shots = draws.scattered_shots(edit rng)
   Calibration { first, lens, standard_errors, error, .. } =
     calibrated(optics.session(shots, seed), :full)
   expect error <= 1.6 * optics.noise
@@ -452,45 +426,26 @@ test "with all the terms, the fits that leave out a misfit have them too" {
     == [false, true, false, false, false, false]
 }
 
-test "with all the terms, parallel boards give no calibration through a decentered lens" {
-  seed = each(0..40)
-  var rng = random.new(seed)
-  optics = random_decentered_optics(edit rng)
-  steepest = if seed % 2 == 0 { 0.0 } else { 35.0 }
-  (yaw, pitch) = (between(edit rng, -steepest, steepest), between(edit rng, -steepest, steepest))
-  shots = List.filled_by(rng.between(3, 8), _ => random_shot(edit rng, yaw, pitch))
-  expect outcome(optics.session(shots, seed), :full) is :refused(_, _)
-}
-
-// Returns parallel boards seen through a decentered lens, some of them by a rolling shutter.
-fn smeared_decentered_views(seed: Int) -> List<View> {
-  var rng = random.new(seed)
-  (yaw, pitch) = (between(edit rng, -25.0, 25.0), between(edit rng, -25.0, 25.0))
-  shots = List.filled_by(rng.between(3, 8), _ => random_shot(edit rng, yaw, pitch))
-  var views = random_decentered_optics(edit rng).session(shots, seed)
-  spoiled = rng.between(1, views.size)
-  for edit view in views[..spoiled] {
-    studio.smear(edit view, across: 0.03 * rng.normal(), down: 0.03 * rng.normal())
-  }
-
-  views
-}
-
 test "with all the terms, a rolling shutter doesn't turn parallel boards apart" {
-  usable = screening.screen(smeared_decentered_views(each(0..30)), hd).usable
-  expect calibrate(usable, hd, :full, max_error: 20.0) is :refused(_, _)
+  seed = each(0..30)
+  var rng = random.new(seed)
+  shots = draws.parallel_shots(edit rng, steepest: 25.0, max_count: 8)
+  var views = draws.random_decentered_optics(edit rng).session(shots, seed)
+  spoiled = rng.between(1, views.size)
+  for edit view in views[..spoiled] { draws.smear_at_random(edit view, edit rng) }
+  expect calibrate(screening.screen(views, hd).usable, hd, :full, max_error: 20.0) is :refused(_, _)
 }
 
 test "boards that face two ways give no calibration, through any lens" {
   seed = each(0..40)
   var rng = random.new(seed)
-  plain = random_optics(edit rng)
+  plain = draws.random_optics(edit rng)
   slight = Optics { ..plain, k1: plain.k1 / 10.0, k2: 0.0, p1: 0.002, p2: -0.002 }
   optics = [plain, slight, Optics { ..plain, k1: 0.0, k2: 0.0 }][seed % 3]
-  ways = List.filled_by(2, _ => (between(edit rng, -35.0, 35.0), between(edit rng, -35.0, 35.0)))
+  ways = List.filled_by(2, _ => draws.random_way(edit rng, 35.0))
   shots = List.filled_by(rng.between(3, 10), at => {
     (yaw, pitch) = ways[at % 2]
-    random_shot(edit rng, yaw, pitch)
+    draws.random_shot(edit rng, yaw, pitch)
   })
 
   expect outcome(optics.session(shots, seed), each(Distortion.all)) is :refused(_, _)
@@ -499,7 +454,7 @@ test "boards that face two ways give no calibration, through any lens" {
 test "a domed board that always faces the same way gives no calibration" {
   seed = each(0..60)
   var rng = random.new(seed)
-  (yaw, pitch) = (between(edit rng, -15.0, 15.0), between(edit rng, -15.0, 15.0))
+  (yaw, pitch) = draws.random_way(edit rng, 15.0)
   dome = between(edit rng, 0.003, 0.006) * [-1.0, 1.0][seed % 2]
   shots =
     good_shots.map(shot => Shot { ..shot, yaw, pitch, dome, square: between(edit rng, 45.0, 60.0) })
@@ -508,39 +463,11 @@ test "a domed board that always faces the same way gives no calibration" {
     is :refused(_, _)
 }
 
-// These see up to 140 degrees from corner to corner, and some squeeze the edges almost to a fold.
-fn random_wide_optics(edit rng: random.Rng) -> Optics {
-  (focal, k1) = (between(edit rng, 480.0, 750.0), between(edit rng, -0.35, -0.22))
-  Optics {
-    fx: focal,
-    fy: focal,
-    cx: between(edit rng, 620.0, 660.0),
-    cy: between(edit rng, 340.0, 380.0),
-    k1,
-    k2: k1 * k1 * between(edit rng, 0.5, 0.75),
-  }
-}
-
-// Returns six shots that lean different ways, and four of them are toward the frame's corners.
-fn shots_to_the_corners(optics: Optics, edit rng: random.Rng) -> List<Shot> {
-  (lean, turn) = (between(edit rng, 15.0, 35.0), between(edit rng, 0.0, math.tau))
-  sides = [(-1.0, -1.0), (1.0, 1.0), (1.0, -1.0), (-1.0, 1.0), (0.1, 0.0), (0.0, -0.1)]
-  List.filled_by(sides.size, at => {
-    (toward, reach) = (turn + F64(at), between(edit rng, 0.6, 0.95))
-    Shot {
-      yaw: lean * toward.cos(),
-      pitch: lean * toward.sin(),
-      aim: optics.aim_for(640.0 * (1.0 + reach * sides[at].0), 360.0 * (1.0 + reach * sides[at].1)),
-      square: optics.fx / between(edit rng, 8.0, if at < 4 { 20.0 } else { 12.0 }),
-    }
-  })
-}
-
 test "exact views out to the corners of a wide lens give the exact lens" {
   seed = each(0..120)
   var rng = random.new(seed)
-  optics = random_wide_optics(edit rng)
-  session = optics.session(shots_to_the_corners(optics, edit rng))
+  optics = draws.random_wide_optics(edit rng)
+  session = optics.session(draws.shots_to_the_corners(optics, edit rng))
   found = calibrated(session, Distortion.all[seed % 2])
   expect found.lens.fx.is_near(optics.fx, 1e-3) and found.lens.fy.is_near(optics.fy, 1e-3)
   expect found.lens.k1.is_near(optics.k1, 1e-5) and found.error < 1e-5
@@ -548,8 +475,8 @@ test "exact views out to the corners of a wide lens give the exact lens" {
 
 test "a wide lens is found from a sample of many views" {
   var rng = random.new(each(1, 2, 3))
-  optics = random_wide_optics(edit rng)
-  shots = List.filled_by(5, _ => shots_to_the_corners(optics, edit rng)).flat_map(six => six)
+  optics = draws.random_wide_optics(edit rng)
+  shots = List.filled_by(5, _ => draws.shots_to_the_corners(optics, edit rng)).flat_map(six => six)
   session = screening.screen(optics.session(shots), hd).usable_views()
   expect session.size > 24
   expect outward.fit(wide_guess(hd).lens, session, hd, :radial) is some(fit)
@@ -559,7 +486,7 @@ test "a wide lens is found from a sample of many views" {
 
 test "with noise out to the corners of a wide lens, a fit is as good as the true lens" {
   var rng = random.new(each(120..200))
-  optics = random_wide_optics(edit rng)
-  session = optics.session(shots_to_the_corners(optics, edit rng))
+  optics = draws.random_wide_optics(edit rng)
+  session = optics.session(draws.shots_to_the_corners(optics, edit rng))
   expect_as_good_as_true_lens(session, noise: 0.15, edit rng)
 }
