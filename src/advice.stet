@@ -1,7 +1,7 @@
 // Says which extra views a camera needs.
 import ./calibration { FittedView, Miss, min_views }
 import ./grid { Cell, Grid }
-import ./inspection { Inspection, Standard, max_focal_doubt, worst_first }
+import ./inspection { Inspection, Standard, max_uncertainty_to_pass, worst_first }
 
 const run_again = "Run again with --distortion full, which fits every view within the limit."
 
@@ -72,12 +72,14 @@ fn more_tilts(inspection: Inspection) -> Text? {
         + "Add two views with the board facing new ways: {two_tilts}."
     }
     :calibrated(found) => {
-      // A bad view inflates the doubt, so retaking it may be all that's needed.
-      if found.focal_doubt() <= max_focal_doubt or not inspection.retakes.is_empty() { return none }
+      // A bad view inflates the uncertainty, so retaking it may be all that's needed.
+      if found.focal_uncertainty() <= max_uncertainty_to_pass or not inspection.retakes.is_empty() {
+        return none
+      }
 
       "Add two views with the board close to the camera: {two_tilts}. "
-        + "The focal length is uncertain by {percent(found.focal_doubt())}, "
-        + "over the limit of {percent(max_focal_doubt)}."
+        + "The focal length is uncertain by {percent(found.focal_uncertainty())}, "
+        + "over the limit of {percent(max_uncertainty_to_pass)}."
     }
   }
 }

@@ -71,7 +71,7 @@ test "a retake names the corner that's out of place" {
   expect step.contains("over the limit of 0.5. Its worst corner (column 5, row 2) is off by 7.")
 }
 
-test "a doubtful focal length is given with its limit" {
+test "an uncertain focal length is given with its limit" {
   [step] = advice_for(Optics { noise: 0.1 }.session(slight_shots))
     else panic("only the tilts are at fault")
   expect step.ends_with("The focal length is uncertain by 1.21%, over the limit of 1.00%.")

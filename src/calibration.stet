@@ -1,13 +1,13 @@
 // Turns the usable views into a calibration, or says why they can't give one.
 import math
-import parallel as cores
+import parallel
 import vectors { vec2 }
 import ./camera { Distortion, Lens, Pose, Vec3 }
 import ./frame { Frame }
 import ./matrix { Matrix }
 import ./misfits
 import ./outward
-import ./parallel
+import ./parallel_boards
 import ./refine { Fit }
 import ./screening { Usable }
 import ./tilt
@@ -24,7 +24,7 @@ const same_way_cosine = 0.984807753012208
 const min_noise = 0.1
 
 // A focal length whose standard error is over this share of it hasn't been measured at all.
-const max_focal_doubt = 0.04
+const max_uncertainty_to_calibrate = 0.04
 
 // Parallel boards have to miss the corners by over this many times a calibration's error. It's more
 // than 1 because a stretched board only roughly imitates a rolling shutter.
@@ -66,7 +66,7 @@ pub fn Outcome.fitted_views(self) -> List<FittedView> {
 }
 
 // Returns the focal length's standard error, as a share of it.
-pub fn Calibration.focal_doubt(self) -> F64 {
+pub fn Calibration.focal_uncertainty(self) -> F64 {
   max(@standard_errors.fx / @lens.fx, @standard_errors.fy / @lens.fy)
 }
 
@@ -137,7 +137,7 @@ pub fn calibrate(
 
   // Every fit has the terms that were asked for, or else the extra ones could pass for a tilt.
   claim before fit_and_judge(_, _, terms) { terms == distortion }
-  claim before parallel.fits_within(_, _, _, _, terms) { terms == distortion }
+  claim before parallel_boards.fits_within(_, _, _, _, terms) { terms == distortion }
 
   if usable.size < min_views { return :refused(:too_few_views, []) }
 
@@ -161,7 +161,13 @@ pub fn calibrate(
         return :refused(:undetermined, found.views)
       }
 
-      if parallel.fits_within(parallel_margin * sound.error, sound.lens, kept, frame, distortion) {
+      if parallel_boards.fits_within(
+        parallel_margin * sound.error,
+        sound.lens,
+        kept,
+        frame,
+        distortion,
+      ) {
         return :refused(:undetermined, found.views)
       }
 
@@ -218,7 +224,7 @@ fn fit_and_judge(usable: [Usable], frame: Frame, distortion: Distortion) -> Outc
     views: fitted,
   }
 
-  if calibration.focal_doubt() <= max_focal_doubt {
+  if calibration.focal_uncertainty() <= max_uncertainty_to_calibrate {
     :calibrated(calibration)
   } else {
     :refused(:undetermined, fitted)
@@ -319,7 +325,7 @@ fn best_fit(
 fn refine_each(models: [FirstModel], views: [View], distortion: Distortion) -> List<Fit?> {
   claim identical(result, models.map(first => tilt.fit_from(first.lens, views, distortion)))
 
-  cores.map(models, first => tilt.fit_from(first.lens, views, distortion))
+  parallel.map(models, first => tilt.fit_from(first.lens, views, distortion))
 }
 
 // A later fit wins only if it's clearly better.

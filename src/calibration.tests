@@ -182,12 +182,12 @@ test "a lens that the model only roughly describes is calibrated, if the error l
   expect calibrate(usable, hd, :radial, 1.5) is :calibrated(_)
 }
 
-test "the focal length is as doubtful as the worse of its two axes" {
+test "the focal length is as uncertain as the worse of its two axes" {
   found = calibrated(Optics {}.session(good_shots[..3]))
   lens = Lens { ..found.lens, fx: 1000.0, fy: 2000.0 }
-  (fx, fy, doubt) = each((20.0, 10.0, 0.02), (5.0, 60.0, 0.03))
-  expect Calibration { ..found, lens, standard_errors: Lens { ..lens, fx, fy } }.focal_doubt()
-    == doubt
+  (fx, fy, share) = each((20.0, 10.0, 0.02), (5.0, 60.0, 0.03))
+  expect Calibration { ..found, lens, standard_errors: Lens { ..lens, fx, fy } }.focal_uncertainty()
+    == share
 }
 
 test "a principal point has to be in the frame" {
@@ -212,8 +212,8 @@ test "a principal point has to be in the frame" {
 }
 
 test "a focal length that's uncertain by over 4% hasn't been measured" {
-  // The doubt grows in step with the noise.
-  expect 0.039 < calibrated(Optics { noise: 0.34 }.session(slight_shots)).focal_doubt() < 0.04
+  // The uncertainty grows in step with the noise.
+  expect 0.039 < calibrated(Optics { noise: 0.34 }.session(slight_shots)).focal_uncertainty() < 0.04
   expect outcome(Optics { noise: 0.35 }.session(slight_shots)) is :refused(:undetermined, _)
 }
 

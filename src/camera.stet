@@ -47,7 +47,7 @@ pub fn Lens.plain(frame: Frame) -> Lens {
 pub fn Lens.has_square_pixels(self) -> Bool { max(@fx, @fy) <= max_aspect * min(@fx, @fy) }
 
 // Returns the factor by which radial distortion scales a point's distance from the principal point.
-pub fn Lens.distortion(self, radius_squared: F64) -> F64 {
+pub fn Lens.radial_factor(self, radius_squared: F64) -> F64 {
   1.0 + radius_squared * (@k1 + radius_squared * (@k2 + radius_squared * @k3))
 }
 
@@ -59,7 +59,7 @@ pub fn Lens.project(self, point: Vec3) -> Point? {
   if not (point.z > 0.0) { return none }
   ideal = point.xy() / point.z
   r2 = ideal.length_squared()
-  bent = ideal * (@distortion(r2) + 2.0 * @decentering().dot(ideal)) + @decentering() * r2
+  bent = ideal * (@radial_factor(r2) + 2.0 * @decentering().dot(ideal)) + @decentering() * r2
   vec2(@cx + @fx * bent.x, @cy + @fy * bent.y)
 }
 
@@ -70,7 +70,7 @@ pub fn Lens.project_with_slopes(self, point: Vec3) -> [Coordinate; 2] {
   projected = @project(point) else panic("a fit's corners are in front of the camera")
   (u, v) = (point.x / point.z, point.y / point.z)
   r2 = u * u + v * v
-  bend = @distortion(r2)
+  bend = @radial_factor(r2)
   bend_slope = 2.0 * (@k1 + r2 * (2.0 * @k2 + 3.0 * @k3 * r2))
   x_by_point = vec3(bend + u * u * bend_slope, u * v * bend_slope, -u * (bend + r2 * bend_slope))
   y_by_point = vec3(u * v * bend_slope, bend + v * v * bend_slope, -v * (bend + r2 * bend_slope))
@@ -169,7 +169,7 @@ fn bisect(from: F64, to: F64, is_short: fn(F64) -> Bool) -> F64 {
   low
 }
 
-fn Lens.distorted_radius(self, radius: F64) -> F64 { radius * @distortion(radius * radius) }
+fn Lens.distorted_radius(self, radius: F64) -> F64 { radius * @radial_factor(radius * radius) }
 
 fn Lens.seen_radius(self, point: Point) -> F64 { @unproject(Vec3.of(point, 1.0)).xy().length() }
 
@@ -189,7 +189,7 @@ pub fn Lens.undistort(self, point: Point) -> Point? {
 
   // Short of any fold, k1 and k2 leave at least 4/9 of a radius.
   radius = bisect(0.0, min(seen * 9.0 / 4.0, limit), r => @distorted_radius(r) < seen)
-  center + (point - center) / @distortion(radius * radius)
+  center + (point - center) / @radial_factor(radius * radius)
 }
 
 // Returns the (u, v) nearest the axis that lands on this point, if its radius is within `limit`.

@@ -9,7 +9,7 @@ import ./screening { Screened, Usable }
 import ./views { View }
 
 // A camera passes only if its focal length's standard error is at most this share of it.
-pub const max_focal_doubt = 0.01
+pub const max_uncertainty_to_pass = 0.01
 
 pub const default_max_doubt = 2.0
 
@@ -51,7 +51,7 @@ pub data Inspection {
 
 pub fn Inspection.passes(self) -> Bool {
   @outcome is :calibrated(found)
-    and found.focal_doubt() <= max_focal_doubt
+    and found.focal_uncertainty() <= max_uncertainty_to_pass
     and @short_cells.is_empty()
     and @folded_cells.is_empty()
     and @retakes.is_empty()

@@ -60,7 +60,7 @@ test "a view that spoils the whole fit is still named" {
   expect inspection.retakes.max_by(view => view.error)?.name == "v2"
 }
 
-test "slight tilts give a focal length that's too doubtful to pass" {
+test "slight tilts give a focal length that's too uncertain to pass" {
   inspection = inspect(Optics { noise: 0.25 }.session(slight_shots), usual)
   expect inspection.outcome is :calibrated(_)
   expect inspection.short_cells == [] and inspection.folded_cells == [] and inspection.retakes == []
@@ -81,10 +81,10 @@ test "either focal length may be uncertain by 1%, and no more" {
   :calibrated(found) = good.outcome else panic("good views are calibrated")
   (across, down, passes) =
     each((0.0099, 0.0099, true), (0.0101, 0.001, false), (0.001, 0.0101, false))
-  var doubtful = copy found
-  doubtful.standard_errors.fx = across * found.lens.fx
-  doubtful.standard_errors.fy = down * found.lens.fy
-  expect Inspection { ..good, outcome: :calibrated(doubtful) }.passes() == passes
+  var uncertain = copy found
+  uncertain.standard_errors.fx = across * found.lens.fx
+  uncertain.standard_errors.fy = down * found.lens.fy
+  expect Inspection { ..good, outcome: :calibrated(uncertain) }.passes() == passes
 }
 
 const full = Standard { ..usual, distortion: :full }

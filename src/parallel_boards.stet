@@ -2,7 +2,7 @@
 // something has stretched or sheared them, such as a rolling shutter or rows numbered in twos.
 // Parallel boards share a horizon however they're stretched, and tilted ones don't. This fit has as
 // many parameters as a calibration, so the two can be compared by their errors.
-import parallel as cores
+import parallel
 import vectors { vec2 }
 import ./camera { Coordinate, Distortion, Lens, Vec3 }
 import ./frame { Frame, Point }
@@ -25,7 +25,7 @@ pub fn fits_within(
       or fits_from(Lens.plain(frame), error, usable, distortion))
 
   verdicts =
-    cores.map([lens, Lens.plain(frame)], first => fits_from(first, error, usable, distortion))
+    parallel.map([lens, Lens.plain(frame)], first => fits_from(first, error, usable, distortion))
   verdicts[0] or verdicts[1]
 }
 
