@@ -1,18 +1,16 @@
 // Turns the usable views into a calibration, or says why they can't give one.
 import math
-import parallel
 import vectors { vec2 }
 import ./camera { Distortion, Lens, Pose, Vec3 }
 import ./frame { Frame }
 import ./matrix { Matrix }
 import ./misfits
-import ./outward
 import ./parallel_boards
-import ./refine { Fit }
+import ./refine
 import ./screening { Usable }
+import ./search { FirstModel }
 import ./tilt
 import ./views { Corner, View }
-import ./zhang
 
 pub const min_views = 3
 
@@ -50,9 +48,6 @@ pub data Calibration {
   error: F64,
   views: List<FittedView>,
 }
-
-pub data FirstModel { method: Method, lens: Lens }
-pub type Method = zhang | zhang_centered | guess | wide_guess
 
 // `noise` is the part of the error that the corners' random scatter explains.
 pub data FittedView { name: Text, normal: Vec3, error: F64, noise: F64, worst: Miss }
@@ -193,12 +188,12 @@ pub fn calibrate(
 // Fits all of these views, and refuses them if they face the same way or don't determine the lens.
 fn fit_and_judge(usable: [Usable], frame: Frame, distortion: Distortion) -> Outcome {
   claim result is not :refused(:too_few_views | :two_ways, _)
-  claim before refine_each(_, _, terms) { terms == distortion }
-  claim before outward.fit(_, _, _, terms) { terms == distortion }
+  claim before search.best_fit(_, _, _, terms) { terms == distortion }
   claim if result is :calibrated(found) { is_believable(found, usable, frame) }
 
   views = usable.map(each => each.view)
-  (first, fit) = best_fit(usable, views, frame, distortion) else return :refused(:undetermined, [])
+  (first, fit) =
+    search.best_fit(usable, views, frame, distortion) else return :refused(:undetermined, [])
   fitted = List.filled_by(views.size, at => measure(views[at], fit.lens, fit.poses[at]))
   if all_face_same_way(fitted) { return :refused(:same_way, fitted) }
 
@@ -279,60 +274,6 @@ fn may_rest_on_stretched_view(
   }
 
   false
-}
-
-// Zhang's method knows nothing of distortion, so for a wide lens it may give a poor start or none.
-fn first_models(usable: [Usable], frame: Frame) -> List<FirstModel> {
-  homographies = usable.map(each => each.homography)
-  var models = List<FirstModel>()
-  if zhang.estimate(homographies, frame) is some(lens) {
-    models.push(FirstModel { method: :zhang, lens })
-  }
-
-  if zhang.estimate_centered(homographies, frame) is some(lens) {
-    models.push(FirstModel { method: :zhang_centered, lens })
-  }
-
-  models + [FirstModel { method: :guess, lens: Lens.plain(frame) }, wide_guess(frame)]
-}
-
-fn wide_guess(frame: Frame) -> FirstModel {
-  short = frame.diagonal() * 0.375
-  lens = Lens { ..Lens.plain(frame), fx: short, fy: short, k1: -0.25, k2: 0.055 }
-  FirstModel { method: :wide_guess, lens }
-}
-
-// Refines each first model. They can all settle on a wrong lens if it's wide, so it's also fitted
-// outward: from the wide guess, and again from the best lens so far.
-fn best_fit(
-  usable: [Usable],
-  views: [View],
-  frame: Frame,
-  distortion: Distortion,
-) -> (FirstModel, Fit)? {
-  var best: (FirstModel, Fit)? = none
-  models = first_models(usable, frame)
-  fits = refine_each(models, views, distortion)
-  for at, first in models { keep_better(edit best, first, fits[at]) }
-
-  wide = wide_guess(frame)
-  keep_better(edit best, wide, outward.fit(wide.lens, views, frame, distortion))
-  (first, fit) = try best
-  keep_better(edit best, first, outward.fit(fit.lens, views, frame, distortion))
-  best
-}
-
-fn refine_each(models: [FirstModel], views: [View], distortion: Distortion) -> List<Fit?> {
-  claim identical(result, models.map(first => tilt.fit_from(first.lens, views, distortion)))
-
-  parallel.map(models, first => tilt.fit_from(first.lens, views, distortion))
-}
-
-// A later fit wins only if it's clearly better.
-fn keep_better(edit best: (FirstModel, Fit)?, first: FirstModel, take later: Fit?) {
-  fit = later else return
-  if best is some((_, earlier)) and not fit.is_clearly_better(earlier) { return }
-  best = (first, fit)
 }
 
 fn measure(view: View, lens: Lens, pose: Pose) -> FittedView {

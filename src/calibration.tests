@@ -1,17 +1,8 @@
 import random
 import ./draws
-import ./fixtures { saved }
+import ./fixtures { calibrated, outcome, saved }
 import ./studio {
   Optics, Shot, Slip, between, good_shots, hd, misnumber, shots_facing, slight_shots,
-}
-
-fn outcome(views: [View], distortion: Distortion = :radial) -> Outcome {
-  calibrate(screening.screen(views, hd).usable, hd, distortion, 0.5)
-}
-
-fn calibrated(views: [View], distortion: Distortion = :radial) -> Calibration {
-  :calibrated(calibration) = outcome(views, distortion) else panic("the views were refused")
-  calibration
 }
 
 test "three views are enough, and fewer aren't" {
@@ -274,80 +265,16 @@ test "pixels that aren't square are believed only if no one view gives the secon
 
 test "standard errors suppose at least a tenth of a pixel of noise" {
   session = Optics { noise: each(0.0, 0.08) }.session(good_shots)
-  (_, fit) = best_fit(screening.screen(session, hd).usable, session, hd, :radial)
+  (_, fit) = search.best_fit(screening.screen(session, hd).usable, session, hd, :radial)
     else panic("good views have a fit")
   expect refine.covariance(fit, session, :radial, noise: 0.1) is some(covariance)
     and refine.standard_errors(covariance) == calibrated(session).standard_errors
-}
-
-test "the fit has four starts, and Zhang's comes first" {
-  usable = screening.screen(Optics {}.session(good_shots), hd).usable
-  expect first_models(usable, hd).map(model => model.method)
-    == [Method.zhang, :zhang_centered, :guess, :wide_guess]
 }
 
 test "a scrap of a distant board doesn't spoil good views" {
   // These are four good views, and two more that each have six corners of a distant board.
   found = calibrated(views.parse(saved("distant-scraps.csv"), hd))
   expect found.lens.fx.is_near(2555.5, 25.0) and found.views.all(view => view.error < 0.5)
-}
-
-test "exact views out to the edge of a wide lens give the exact lens" {
-  views = Optics { fx: 560.0, fy: 560.0, k1: -0.27, k2: 0.06 }.session([
-    Shot { yaw: 30.0, pitch: 20.0, aim: (1000.0, 300.0) },
-    Shot { yaw: -10.0, pitch: 30.0, aim: (500.0, 500.0) },
-    Shot { yaw: 20.0, pitch: -10.0, aim: (0.0, 100.0) },
-    Shot { yaw: -30.0, pitch: -30.0, aim: (300.0, 500.0) },
-  ])
-
-  expect calibrated(views).lens.fx.is_near(560.0, 1e-5)
-}
-
-// The true lens misses the corners by just their noise, so a fit that misses by more isn't the
-// best.
-fn expect_as_good_as_true_lens(exact: [View], noise: F64, edit rng: random.Rng) {
-  var noisy = List<View>(), squared_noise = Map<Text, F64>()
-  for view in exact {
-    var corners = List<Corner>()
-    for corner in view.corners {
-      offset = vec2(rng.normal(), rng.normal()) * noise
-      squared_noise.get_or_insert(view.name, 0.0) += offset.length_squared()
-      corners.push(Corner { ..corner, seen: corner.seen + offset })
-    }
-
-    noisy.push(View { ..view, corners })
-  }
-
-  screened = screening.screen(noisy, hd)
-  used = screened.usable_views()
-  (_, fit) = best_fit(screened.usable, used, hd, :radial) else panic("good views have a fit")
-  expect used.size >= 3
-  expect fit.squared_error <= math.sum_of(used, view => squared_noise.get(view.name) else 0.0)
-}
-
-test "a fit is as good as the true lens, with boards of any size" {
-  var rng = random.new(each(0..60))
-  plain = draws.random_optics(edit rng)
-  zoom = between(edit rng, 1.0, 3.0)
-  optics = Optics { ..plain, fx: plain.fx * zoom, fy: plain.fy * zoom, noise: 0.0 }
-  var shots = draws.scattered_shots(edit rng)
-  for edit shot in shots[4..] { shot.square = between(edit rng, 8.0, 30.0) }
-  var session = optics.session(shots)
-  for edit view in session[4..] {
-    view.corners.retain(corner => corner.column < 3 and corner.row < 2)
-  }
-
-  expect_as_good_as_true_lens(session, plain.noise, edit rng)
-}
-
-test "a fit is as good as the true lens, out to the edge of a wide one" {
-  var rng = random.new(each(0..200))
-  focal = between(edit rng, 520.0, 650.0)
-  k1 = between(edit rng, -0.3, -0.2)
-  optics = Optics { fx: focal, fy: focal, k1, k2: k1 * k1 * between(edit rng, 0.7, 1.0) }
-  var shots = good_shots[..4].map(shot => draws.random_shot(edit rng, shot.yaw, shot.pitch))
-  shots[rng.below(4)].aim = (between(edit rng, -100.0, 50.0), between(edit rng, 0.0, 150.0))
-  expect_as_good_as_true_lens(optics.session(shots), noise: 0.2, edit rng)
 }
 
 test "a copy that lacks a corner doesn't make a third view" {
@@ -411,7 +338,7 @@ test "with all the terms, a decentered lens is recovered to within its standard 
 test "with all the terms, the noise allows for nine values" {
   session = Optics { ..studio.decentered, noise: 0.3 }.session(good_shots[..2])
   usable = screening.screen(session, hd).usable
-  (_, fit) = best_fit(usable, session, hd, :full) else panic("good views have a fit")
+  (_, fit) = search.best_fit(usable, session, hd, :full) else panic("good views have a fit")
 
   // There are 108 corners, and two poses.
   noise = (fit.squared_error / (216.0 - 9.0 - 12.0)).sqrt()
@@ -461,32 +388,4 @@ test "a domed board that always faces the same way gives no calibration" {
 
   expect outcome(Optics { noise: 0.05 }.session(shots, seed), each(Distortion.all))
     is :refused(_, _)
-}
-
-test "exact views out to the corners of a wide lens give the exact lens" {
-  seed = each(0..120)
-  var rng = random.new(seed)
-  optics = draws.random_wide_optics(edit rng)
-  session = optics.session(draws.shots_to_the_corners(optics, edit rng))
-  found = calibrated(session, Distortion.all[seed % 2])
-  expect found.lens.fx.is_near(optics.fx, 1e-3) and found.lens.fy.is_near(optics.fy, 1e-3)
-  expect found.lens.k1.is_near(optics.k1, 1e-5) and found.error < 1e-5
-}
-
-test "a wide lens is found from a sample of many views" {
-  var rng = random.new(each(1, 2, 3))
-  optics = draws.random_wide_optics(edit rng)
-  shots = List.filled_by(5, _ => draws.shots_to_the_corners(optics, edit rng)).flat_map(six => six)
-  session = screening.screen(optics.session(shots), hd).usable_views()
-  expect session.size > 24
-  expect outward.fit(wide_guess(hd).lens, session, hd, :radial) is some(fit)
-    and fit.poses.size == session.size
-    and fit.lens.fx.is_near(optics.fx, 1e-3)
-}
-
-test "with noise out to the corners of a wide lens, a fit is as good as the true lens" {
-  var rng = random.new(each(120..200))
-  optics = draws.random_wide_optics(edit rng)
-  session = optics.session(draws.shots_to_the_corners(optics, edit rng))
-  expect_as_good_as_true_lens(session, noise: 0.15, edit rng)
 }

@@ -1,15 +1,12 @@
 import math
 import vectors { vec2, vec3 }
 import ./camera { Lens }
+import ./fixtures
 import ./matrix { Matrix }
-import ./screening
-import ./studio { Optics, decentered, good_shots, hd }
+import ./studio { Optics, decentered, good_shots }
 
 fn calibrated(optics: Optics, seed: Int = 0) -> Calibration {
-  usable = screening.screen(optics.session(good_shots, seed), hd).usable
-  :calibrated(found) =
-    calibration.calibrate(usable, hd, :full, 0.5) else panic("the views were refused")
-  found
+  fixtures.calibrated(optics.session(good_shots, seed), :full)
 }
 
 test "a doubt has the distortion's correlations, and nothing of the other four values" {

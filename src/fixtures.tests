@@ -1,7 +1,11 @@
 // What the tests of several modules start from.
+import ./calibration { Calibration, Outcome, calibrate }
+import ./camera { Distortion }
 import ./grid { Grid }
 import ./inspection { Standard }
+import ./screening
 import ./studio { hd }
+import ./views { View }
 
 // This is what `--frame 1280x720` asks for, with no other option.
 pub const usual = Standard {
@@ -18,4 +22,13 @@ const cases = embed "../test/cases/"
 pub fn saved(file: Str) -> Text {
   (_, contents) = cases.first_where(((name, _)) => name == file) else panic("there's no such case")
   contents.utf8_lossy()
+}
+
+pub fn outcome(views: [View], distortion: Distortion = :radial) -> Outcome {
+  calibrate(screening.screen(views, hd).usable, hd, distortion, 0.5)
+}
+
+pub fn calibrated(views: [View], distortion: Distortion = :radial) -> Calibration {
+  :calibrated(calibration) = outcome(views, distortion) else panic("the views were refused")
+  calibration
 }

@@ -20,6 +20,8 @@ pub fn fits_within(
   frame: Frame,
   distortion: Distortion,
 ) -> Bool {
+  // A claim on calls doesn't see into a parallel loop. So this says that the loop gives just what a
+  // plain one would, and `fits_from` has its own claim that it fits the terms that it's given.
   claim result
     == (fits_from(lens, error, usable, distortion)
       or fits_from(Lens.plain(frame), error, usable, distortion))

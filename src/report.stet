@@ -2,10 +2,11 @@
 import printf
 import unicode
 import ./advice
-import ./calibration { Calibration, FirstModel, FittedView }
+import ./calibration { Calibration, FittedView }
 import ./camera { Distortion, Lens }
 import ./grid { Cell, Grid, column_name }
 import ./inspection { Doubt, Inspection, Standard }
+import ./search { FirstModel }
 
 pub fn render(inspection: Inspection, standard: Standard) -> Text {
   claim result.ends_with("\nPASS\n") == inspection.passes()

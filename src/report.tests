@@ -96,7 +96,7 @@ test "the first model is named for how it was found" {
   :calibrated(found) = inspection.inspect(Optics {}.session(good_shots), usual).outcome
     else panic("good views are calibrated")
   (method, name) = each(
-    (calibration.Method.zhang, "Zhang"),
+    (search.Method.zhang, "Zhang"),
     (:zhang_centered, "Zhang, centered"),
     (:guess, "guessed"),
     (:wide_guess, "guessed, wide"),
