@@ -307,6 +307,11 @@ test "a camera with an odd view and a lens still fails, with its tables" with sc
   expect_report("misnumbered-fail", "--frame 1920x1080", exit_code: 1)
 }
 
+// An outward fit suits each of these a little better, but its lens is too long or bends too little.
+test "misnumbered views keep their fit, unless a better one has a wide lens" with scenarios {
+  expect_report(each("misnumbered-three", "misnumbered-parallel"), "--frame 1280x720", exit_code: 1)
+}
+
 // Empty cells and the quota
 
 test "empty cells fail a camera, unless they're optional" with scenarios {
