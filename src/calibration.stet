@@ -2,6 +2,7 @@
 import math
 import vectors { vec2 }
 import ./camera { Distortion, Lens, Pose, Vec3 }
+import ./directions { has_three_directions, has_two_directions }
 import ./frame { Frame }
 import ./matrix { Matrix }
 import ./misfits
@@ -13,9 +14,6 @@ import ./tilt
 import ./views { Corner, View }
 
 pub const min_views = 3
-
-// The cosine of 10 degrees. Boards that are closer than that to parallel face the same way.
-const same_way_cosine = 0.984807753012208
 
 // Corners are taken to be at least this noisy, in pixels. Otherwise exact corners would make any
 // views look precise, even those that don't determine the lens.
@@ -63,25 +61,6 @@ pub fn Outcome.fitted_views(self) -> List<FittedView> {
 // Returns the focal length's standard error, as a share of it.
 pub fn Calibration.focal_uncertainty(self) -> F64 {
   max(@standard_errors.fx / @lens.fx, @standard_errors.fy / @lens.fy)
-}
-
-// A normal's sign only depends on which way the board's rows were numbered.
-pub spec fn has_two_directions(views: [FittedView]) -> Bool {
-  any a in views {
-    any b in views { a.normal.dot(b.normal).abs() <= 0.984807753012208 }
-  }
-}
-
-pub spec fn has_three_directions(views: [FittedView]) -> Bool {
-  any a in 0..views.size {
-    any b in a + 1..views.size {
-      any c in b + 1..views.size {
-        views[a].normal.dot(views[b].normal).abs() <= 0.984807753012208
-          and views[a].normal.dot(views[c].normal).abs() <= 0.984807753012208
-          and views[b].normal.dot(views[c].normal).abs() <= 0.984807753012208
-      }
-    }
-  }
 }
 
 // Whether both focal lengths' standard errors are at most this share of them.
@@ -168,7 +147,7 @@ pub fn calibrate(
 
       // Two directions only just determine a lens, so a slight flaw in it or the board can move it
       // far.
-      if not face_three_ways(found.views) { return :refused(:two_ways, found.views) }
+      if not directions.face_three_ways(found.views) { return :refused(:two_ways, found.views) }
 
       return outcome
     }
@@ -195,7 +174,7 @@ fn fit_and_judge(usable: [Usable], frame: Frame, distortion: Distortion) -> Outc
   (first, fit) =
     search.best_fit(usable, views, frame, distortion) else return :refused(:undetermined, [])
   fitted = List.filled_by(views.size, at => measure(views[at], fit.lens, fit.poses[at]))
-  if all_face_same_way(fitted) { return :refused(:same_way, fitted) }
+  if directions.all_face_same_way(fitted) { return :refused(:same_way, fitted) }
 
   // A principal point outside the picture is a sign that the fit has bent the lens to suit noise.
   if not frame.contains(vec2(fit.lens.cx, fit.lens.cy)) { return :refused(:undetermined, fitted) }
@@ -225,32 +204,6 @@ fn fit_and_judge(usable: [Usable], frame: Frame, distortion: Distortion) -> Outc
     :refused(:undetermined, fitted)
   }
 }
-
-// This goes by the refined poses, since distortion makes parallel boards' mappings look tilted.
-fn all_face_same_way(views: [FittedView]) -> Bool {
-  claim result == not has_two_directions(views)
-
-  not views.any(a => views.any(b => are_apart(a.normal, b.normal)))
-}
-
-fn face_three_ways(views: [FittedView]) -> Bool {
-  claim result == has_three_directions(views)
-
-  normals = views.map(view => view.normal)
-  for at, first in normals {
-    for next in at + 1..normals.size {
-      second = normals[next]
-      if not are_apart(first, second) { continue }
-      for last in next + 1..normals.size {
-        if are_apart(first, normals[last]) and are_apart(second, normals[last]) { return true }
-      }
-    }
-  }
-
-  false
-}
-
-fn are_apart(a: Vec3, b: Vec3) -> Bool { a.dot(b).abs() <= same_way_cosine }
 
 // Two directions only just determine a lens. So if one view alone gives the second, the fit can
 // take its stretched numbering for a tilt, with little error. The sign is pixels that aren't

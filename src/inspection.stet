@@ -2,6 +2,7 @@
 import ./calibration { Calibration, FittedView, Outcome, is_believable, is_focal_within }
 import ./camera { Distortion, Lens }
 import ./coverage { Coverage, Percent, corners_in_cell, exceeds_share, is_quota }
+import ./directions
 import ./doubt
 import ./frame { Frame }
 import ./grid { Cell, Grid }
@@ -129,7 +130,7 @@ pub fn inspect(views: [View], standard: Standard) -> Inspection {
   // The harms: a calibration from too little, and a pass with a blind spot, a bad view or a doubt.
   claim if result.outcome is :calibrated(found) {
     result.screened.usable.size >= 3
-      and calibration.has_three_directions(found.views)
+      and directions.has_three_directions(found.views)
       and is_believable(found, result.screened.usable, standard.frame)
   }
 
