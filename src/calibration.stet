@@ -118,50 +118,75 @@ pub fn calibrate(
   outcome = fit_and_judge(usable, frame, distortion)
   :calibrated(found) = outcome else return outcome
 
-  // The misfits have bent the lens, so it takes a fresh fit to judge the rest. That may show up
-  // more.
-  var kept = copy usable, latest = outcome, left_out = List<Text>()
+  rest = without_misfits(usable, outcome, frame, distortion, max_error)
+  :calibrated(sound) =
+    rest.outcome else return :refused(:rests_on_misfits(rest.left_out), found.views)
+
+  if may_rest_on_stretched_view(sound.lens, rest.kept, frame, distortion) {
+    return :refused(:undetermined, found.views)
+  }
+
+  rival_error = parallel_margin * sound.error
+  if parallel_boards.fits_within(rival_error, sound.lens, rest.kept, frame, distortion) {
+    return :refused(:undetermined, found.views)
+  }
+
+  // Two directions only just determine a lens, so a slight flaw in it or the board can move it far.
+  if not directions.face_three_ways(found.views) { return :refused(:two_ways, found.views) }
+
+  outcome
+}
+
+// The views that aren't misfits, their outcome by themselves, and the names of those that are.
+data Remainder { kept: List<Usable>, outcome: Outcome, left_out: List<Text> }
+
+// `whole` is the outcome of all the views. The misfits have bent its lens, so it takes a fresh fit
+// to judge the rest, and that may show up more.
+fn without_misfits(
+  usable: [Usable],
+  whole: Outcome,
+  frame: Frame,
+  distortion: Distortion,
+  max_error: F64,
+) -> Remainder {
+  // A calibration has no misfit. It's the one that was given, or else a fresh one of some of the
+  // views.
+  claim if result.outcome is :calibrated(found) {
+    every view in found.views { misfits.fits_well(view, found.views, max_error) }
+  }
+
+  claim if result.outcome is :calibrated(_) and not identical(result.outcome, whole) {
+    any fit_and_judge(kept, _, terms) returned judged {
+      is_among(kept, usable) and terms == distortion and is_sound(judged, max_error)
+    }
+  }
+
+  var kept = copy usable, latest = whole, left_out = List<Text>()
   loop {
     invariant is_among(kept, usable)
-    invariant any fit_and_judge(views, _, terms) returned judged {
-      identical(views, kept) and terms == distortion and identical(judged, latest)
+    invariant if not identical(latest, whole) {
+      any fit_and_judge(views, _, terms) returned judged {
+        is_among(views, usable)
+          and terms == distortion
+          and identical(judged, latest)
+          and if judged is :calibrated(found) { has_two_directions(found.views) }
+      }
     }
 
-    fitted = latest.fitted_views()
-    worst = misfits.worst(fitted, max_error)
-    if worst.is_empty() {
-      :calibrated(sound) = latest else break
-      if may_rest_on_stretched_view(sound.lens, kept, frame, distortion) {
-        return :refused(:undetermined, found.views)
-      }
-
-      if parallel_boards.fits_within(
-        parallel_margin * sound.error,
-        sound.lens,
-        kept,
-        frame,
-        distortion,
-      ) {
-        return :refused(:undetermined, found.views)
-      }
-
-      // Two directions only just determine a lens, so a slight flaw in it or the board can move it
-      // far.
-      if not directions.face_three_ways(found.views) { return :refused(:two_ways, found.views) }
-
-      return outcome
-    }
+    worst = misfits.worst(latest.fitted_views(), max_error)
+    if worst.is_empty() { return Remainder { kept, outcome: latest, left_out } }
 
     names = Set.of(worst.map(view => view.name))
     left_out += names.keys()
     kept.retain(each => not names.has(each.view.name))
 
     // It takes two views to have two directions.
-    if kept.size < 2 { break }
+    if kept.size < 2 {
+      return Remainder { kept, outcome: :refused(:too_few_views, []), left_out }
+    }
+
     latest = fit_and_judge(kept, frame, distortion)
   }
-
-  :refused(:rests_on_misfits(left_out), found.views)
 }
 
 // Fits all of these views, and refuses them if they face the same way or don't determine the lens.
