@@ -4,6 +4,7 @@ import vectors { vec2 }
 import ./camera { Distortion, Lens, Pose, Vec3 }
 import ./directions { has_three_directions, has_two_directions }
 import ./frame { Frame }
+import ./least_squares
 import ./matrix { Matrix }
 import ./misfits
 import ./parallel_boards
@@ -209,8 +210,8 @@ fn fit_and_judge(usable: [Usable], frame: Frame, distortion: Distortion) -> Outc
   spare = 2 * corners - Int(distortion.parameters) - 6 * views.size
   noise = max((fit.squared_error / F64(spare)).sqrt(), min_noise)
   if not tilt.surely_differs(fit, views, noise) { return :refused(:undetermined, fitted) }
-  covariance =
-    refine.covariance(fit, views, distortion, noise) else return :refused(:undetermined, fitted)
+  covariance = least_squares.lens_covariance(fit, views, distortion, noise)
+    else return :refused(:undetermined, fitted)
 
   standard_errors = refine.standard_errors(covariance)
   error = (fit.squared_error / F64(corners)).sqrt()

@@ -76,7 +76,7 @@ test "standard errors suppose at least a tenth of a pixel of noise" {
   session = Optics { noise: each(0.0, 0.08) }.session(good_shots)
   (_, fit) = search.best_fit(screening.screen(session, hd).usable, session, hd, :radial)
     else panic("good views have a fit")
-  expect refine.covariance(fit, session, :radial, noise: 0.1) is some(covariance)
+  expect least_squares.lens_covariance(fit, session, :radial, noise: 0.1) is some(covariance)
     and refine.standard_errors(covariance) == calibrated(session).standard_errors
 }
 
@@ -88,7 +88,7 @@ test "with all the terms, the noise allows for nine values" {
   // There are 108 corners, and two poses.
   noise = (fit.squared_error / (216.0 - 9.0 - 12.0)).sqrt()
   expect fit_and_judge(usable, hd, :full) is :calibrated(found)
-    and refine.covariance(fit, session, :full, noise) == found.covariance
+    and least_squares.lens_covariance(fit, session, :full, noise) == found.covariance
 }
 
 test "the focal length is as uncertain as the worse of its two axes" {

@@ -2,12 +2,11 @@
 // all views share, its lens, and six more for each view, its pose. Each pose affects only its own
 // view, so the poses are eliminated from each step's equations one at a time (a Schur complement).
 // A step then takes time in proportion to the number of corners.
+import ./budget { Budget }
 import ./camera { Distortion }
 import ./matrix { Matrix, add_scaled, dot, resized }
 import ./views { Corner, View }
 
-// Views that determine the lens settle in some 10 to 30 attempts. Others may drift forever.
-const max_attempts = 200
 const first_damping = 1e-3
 const min_damping = 1e-12
 const max_damping = 1e9
@@ -36,21 +35,7 @@ pub trait Model {
 
 pub type Freedom = lens_and_poses(Distortion) | poses_only
 
-// The attempts that are left for one start, however often it's improved. A long session gets fewer,
-// since it would spend minutes on starts that lead nowhere.
-pub type Budget { attempts: Int }
-
-const budget_corner_visits = 12_000_000
-const min_budget = 100
-
-pub fn Budget.of(views: [View]) -> Budget {
-  require not views.is_empty()
-
-  Budget { attempts: max(budget_corner_visits / views.sum(view => view.corners.size), min_budget) }
-}
-
-pub fn Budget.is_spent(self) -> Bool { @attempts == 0 }
-
+// Refines the model for one round of the budget.
 pub fn improve<M: Model + Owned>(
   take start: M,
   views: [View],
@@ -67,8 +52,8 @@ pub fn improve<M: Model + Owned>(
 // Moves the poses and the lens's first n parameters. The others take no time in the equations.
 fn descend<n, M: Model + Owned>(take start: M, views: [View], edit budget: Budget) -> M {
   var model = start, equations = Equations<n>.of(model, views), damping = first_damping
-  for _ in 0..min(max_attempts, budget.attempts) {
-    budget.attempts -= 1
+  for _ in 0..budget.start_round() {
+    budget.count_step()
     if equations.solve(damping) is some(step)
         and model.moved(step, views) is some(next)
         and next.cost() < model.cost() {
@@ -141,8 +126,9 @@ fn Equations.of<n, M: Model>(model: M, views: [View]) -> Equations<n> {
   equations
 }
 
-// These two return none if some parameter is left free. One that isn't fitted has a variance of 0,
-// and a pose's covariance supposes that the lens is right.
+// These two suppose that the corners' coordinates have independent errors whose standard deviation
+// is `noise`, and return none if some parameter is left free. One that isn't fitted has a variance
+// of 0, and a pose's covariance supposes that the lens is right.
 pub fn lens_covariance<M: Model>(
   model: M,
   views: [View],

@@ -4,10 +4,11 @@
 // many parameters as a calibration, so the two can be compared by their errors.
 import parallel
 import vectors { vec2 }
+import ./budget { Budget }
 import ./camera { Coordinate, Distortion, Lens, Vec3 }
 import ./frame { Frame, Point }
 import ./homography { Homography }
-import ./least_squares { Budget, Linearized, Model, PoseParameters, Step }
+import ./least_squares { Linearized, Model, PoseParameters, Step }
 import ./screening { Usable }
 import ./views { Corner, View }
 

@@ -1,9 +1,9 @@
-// Refines the lens, its distortion and every view's pose together. The lens's parameters are
-// its fields, and a pose's are a rotation vector and a move.
+// The model by which least_squares refines the lens, its distortion and every view's pose together.
+// The lens's parameters are its fields, and a pose's are a rotation vector and a move.
 import vectors { vec3 }
 import extra/space
-import ./camera { Coordinate, Distortion, Lens, Pose, Vec3 }
-import ./least_squares { Budget, Freedom, Linearized, Model, PoseParameters, Step }
+import ./camera { Coordinate, Lens, Pose, Vec3 }
+import ./least_squares { Linearized, Model, PoseParameters, Step }
 import ./matrix { Matrix }
 import ./views { Corner, View }
 
@@ -30,7 +30,7 @@ pub fn Fit.is_clearly_better(self, other: Fit) -> Bool {
   @squared_error < other.squared_error * (1.0 - 1e-6) - 1e-9
 }
 
-Fit is Model {
+pub Fit is Model {
   fn cost(self) -> F64 { @squared_error }
 
   fn linearize(self, at: Int, corner: Corner) -> [Linearized; 2] {
@@ -48,26 +48,6 @@ Fit is Model {
     for at, pose in @poses { poses.push(try moved_pose(pose, step.poses[at])) }
     Fit.of(lens, poses, views)
   }
-}
-
-pub fn improve(take start: Fit, views: [View], freedom: Freedom) -> Fit {
-  var budget = Budget.of(views)
-  improve_within(edit budget, start, views, freedom)
-}
-
-pub fn improve_within(
-  edit budget: Budget,
-  take start: Fit,
-  views: [View],
-  freedom: Freedom,
-) -> Fit {
-  least_squares.improve(start, views, freedom, edit budget)
-}
-
-// Returns the covariance of the lens's parameters, if the corners' coordinates have independent
-// errors whose standard deviation is `noise`. Returns none if the views leave some parameter free.
-pub fn covariance(fit: Fit, views: [View], distortion: Distortion, noise: F64) -> Matrix<9>? {
-  least_squares.lens_covariance(fit, views, distortion, noise)
 }
 
 pub fn standard_errors(of_lens: Matrix<9>) -> Lens {

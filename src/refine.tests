@@ -1,3 +1,5 @@
+import ./budget { Budget }
+import ./camera { Distortion }
 import ./homography
 import ./matrix
 import ./studio { Optics, Shot, decentered, good_shots }
@@ -11,6 +13,11 @@ fn starting_fit(lens: Lens, views: [View]) -> Fit {
   })
 
   Fit.of(lens, poses, views) else panic("the corners are in front of the camera")
+}
+
+fn from_rough_start(views: [View], distortion: Distortion) -> Fit {
+  var budget = Budget.of(views)
+  least_squares.improve(starting_fit(rough, views), views, :lens_and_poses(distortion), edit budget)
 }
 
 fn linearize_corner(lens: Lens, pose: Pose, corner: Corner) -> [Linearized; 2] {
@@ -38,7 +45,7 @@ test "the derivatives match finite differences" {
 test "exact corners give the exact lens, from a rough start" {
   (k1, k2) = each((-0.25, 0.08), (0.0, 0.0), (0.15, -0.02))
   views = Optics { k1, k2 }.session(good_shots)
-  lens = improve(starting_fit(rough, views), views, :lens_and_poses(:radial)).lens
+  lens = from_rough_start(views, :radial).lens
   expect lens.fx.is_near(1000.0, 1e-6) and lens.fy.is_near(1004.0, 1e-6)
   expect lens.cx.is_near(650.0, 1e-6) and lens.cy.is_near(352.0, 1e-6)
   expect lens.k1.is_near(k1, 1e-8) and lens.k2.is_near(k2, 1e-8)
@@ -46,7 +53,7 @@ test "exact corners give the exact lens, from a rough start" {
 
 test "exact corners give all nine values exactly, from a rough start" {
   views = decentered.session(good_shots)
-  lens = improve(starting_fit(rough, views), views, :lens_and_poses(:full)).lens
+  lens = from_rough_start(views, :full).lens
   expect lens.fx.is_near(1000.0, 1e-6) and lens.fy.is_near(1004.0, 1e-6)
   expect lens.cx.is_near(650.0, 1e-6) and lens.cy.is_near(352.0, 1e-6)
   expect lens.k1.is_near(-0.27, 1e-8) and lens.k2.is_near(0.11, 1e-8)
@@ -56,7 +63,7 @@ test "exact corners give all nine values exactly, from a rough start" {
 
 test "a radial fit leaves the other terms at 0" {
   views = decentered.session(good_shots)
-  lens = improve(starting_fit(rough, views), views, :lens_and_poses(:radial)).lens
+  lens = from_rough_start(views, :radial).lens
   expect (lens.k3, lens.p1, lens.p2) == (0.0, 0.0, 0.0)
 }
 
@@ -66,9 +73,9 @@ test "the standard errors match the scatter of repeated sessions" {
   var squares = [0.0; 9]
   for seed in 0..sessions {
     views = Optics { ..optics, noise: 0.3 }.session(good_shots, seed)
-    fit = improve(starting_fit(rough, views), views, :lens_and_poses(distortion))
-    errors =
-      standard_errors(covariance(fit, views, distortion, 0.3) else panic("the views are enough"))
+    fit = from_rough_start(views, distortion)
+    covariance = least_squares.lens_covariance(fit, views, distortion, noise: 0.3)
+    errors = standard_errors(covariance else panic("the views are enough"))
     scores = [
       (fit.lens.fx - 1000.0) / errors.fx,
       (fit.lens.fy - 1004.0) / errors.fy,

@@ -1,11 +1,10 @@
 // Guards against misreading a board's tilt. A small board looks nearly the same at its mirrored
 // tilt, and noise hides a slight tilt altogether. Either can make parallel boards seem to differ.
+import ./budget { Budget }
 import ./camera { Distortion, Lens, Pose, Vec3 }
-import ./least_squares { Budget }
+import ./least_squares
 import ./refine { Fit }
 import ./views { View }
-
-const max_rounds = 4
 
 // A tilt is ruled out if it's this many standard errors from the best.
 const sure = 5.0
@@ -29,13 +28,12 @@ pub fn fit_from(lens: Lens, views: [View], distortion: Distortion) -> Fit? {
 // Refines the fit. Then it mirrors each pose that fits its view better that way, and refines again.
 fn settle(take start: Fit, views: [View], distortion: Distortion) -> Fit {
   var budget = Budget.of(views)
-  var fit = refine.improve_within(edit budget, start, views, :lens_and_poses(distortion))
-  for _ in 0..max_rounds {
-    if budget.is_spent() { break }
+  var fit = least_squares.improve(start, views, :lens_and_poses(distortion), edit budget)
+  while not budget.is_spent() {
     poses = List.filled_by(views.size, at => better_pose(fit.lens, fit.poses[at], views[at]))
     next = Fit.of(fit.lens, poses, views) else break
     if not next.is_clearly_better(fit) { break }
-    fit = refine.improve_within(edit budget, next, views, :lens_and_poses(distortion))
+    fit = least_squares.improve(next, views, :lens_and_poses(distortion), edit budget)
   }
 
   fit
@@ -51,7 +49,9 @@ data Rival { pose: Pose, added_error: F64 }
 // Returns none if the mirrored board would reach behind the camera.
 fn rival(lens: Lens, pose: Pose, view: View) -> Rival? {
   own = try Fit.of(lens, [pose], [view])
-  other = refine.improve(try Fit.of(lens, [try pose.mirrored()], [view]), [view], :poses_only)
+  mirrored = try Fit.of(lens, [try pose.mirrored()], [view])
+  var budget = Budget.of([view])
+  other = least_squares.improve(mirrored, [view], :poses_only, edit budget)
   Rival { pose: other.poses[0], added_error: other.squared_error - own.squared_error }
 }
 
