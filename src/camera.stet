@@ -224,6 +224,8 @@ fn Lens.shortfall(self, target: Point, radius: F64) -> F64 {
 
 // Returns the mapping that these corners would have if the lens had no distortion.
 pub fn Lens.undistorted_mapping(self, corners: [Corner]) -> Homography? {
+  claim if result is some(mapping) { not (mapping.spread < 0.0) }
+
   var undistorted = List<Corner>()
   for corner in corners {
     undistorted.push(Corner { ..corner, seen: try @undistort(corner.seen) })

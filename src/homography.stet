@@ -39,6 +39,8 @@ fn scale_and_shift(scale: F64, shift: Point) -> Mat3 {
 // Returns none if no camera could see the corners this way, because the best mapping puts some of
 // them behind it. Four of the corners should have no three in line.
 pub fn estimate(corners: [Corner]) -> Homography? {
+  claim if result is some(mapping) { not (mapping.spread < 0.0) }
+
   board = Cloud.of(corners.map(corner => corner.on_board()))
   picture = Cloud.of(corners.map(corner => corner.seen))
 

@@ -53,76 +53,107 @@ pub fn screen(views: [View], frame: Frame) -> Screened {
     }
   }
 
-  var usable = List<Usable>(), unusable = List<Unusable>(), fingerprints = Set<Fingerprint>()
-  var seen_in = Map<Position, List<Int>>()
+  var usable = List<Usable>(), unusable = List<Unusable>(), seen_in = SeenIn()
   for view in views {
-    invariant every each in usable { fingerprints.has(fingerprint_of(each.view.corners)) }
+    invariant every at, each in usable { is_recorded(each.view.corners, at, seen_in) }
 
-    match examine(view, frame, edit fingerprints) {
-      :sound(_) if is_edited_copy(view, usable, seen_in) =>
-        unusable.push(Unusable { view, flaw: :repeat })
+    match examine(view, frame) {
+      :flawed(flaw) => unusable.push(Unusable { view, flaw })
+      :sound(_) if is_copy(view, usable, seen_in) => unusable.push(Unusable { view, flaw: :repeat })
       :sound(homography) => {
-        for position in fingerprint_of(view.corners) {
-          seen_in.get_or_insert(position, []).push(usable.size)
-        }
-
+        record(view.corners, usable.size, edit seen_in)
         usable.push(Usable { view, homography })
       }
-      :flawed(flaw) => unusable.push(Unusable { view, flaw })
     }
   }
 
   Screened { usable, unusable }
 }
 
-type Finding = sound(Homography) | flawed(Flaw)
-
 // This has the bits of a corner's x and y.
 type Position = (u64, u64)
 
-// A view's positions, whatever their order and their labels.
-type Fingerprint = List<Position>
+fn position_of(corner: Corner) -> Position { (corner.seen.x.bits(), corner.seen.y.bits()) }
 
-fn fingerprint_of(corners: [Corner]) -> Fingerprint {
-  corners.map(corner => (corner.seen.x.bits(), corner.seen.y.bits())).sorted()
+// For each position, the indexes of the usable views that have a corner there.
+type SeenIn = Map<Position, List<Int>>
+
+spec fn is_recorded(corners: [Corner], at: Int, seen_in: SeenIn) -> Bool {
+  every corner in corners {
+    seen_in.get(position_of(corner)) is some(others) and others.has(at)
+  }
 }
 
-// Whether this view and a usable one share over half of the smaller one's positions. `seen_in` says
-// which of the usable views have each position.
-fn is_edited_copy(view: View, usable: [Usable], seen_in: Map<Position, List<Int>>) -> Bool {
+fn record(corners: [Corner], at: Int, edit seen_in: SeenIn) {
+  claim is_recorded(corners, at, seen_in)
+  claim every position, others in old seen_in {
+    seen_in.get(position) is some(now) and every other in others { now.has(other) }
+  }
+
+  for corner in corners { seen_in.get_or_insert(position_of(corner), []).push(at) }
+}
+
+// Whether this view and a usable one share over half of the smaller one's positions, whatever their
+// order and their labels.
+fn is_copy(view: View, usable: [Usable], seen_in: SeenIn) -> Bool {
+  // An exact copy shares all of them, so it needs no check of its own.
+  claim every at in 0..usable.size {
+    if not view.corners.is_empty() and is_recorded(view.corners, at, seen_in) { result }
+  }
+
   var in_common = Map<Int, Int>()
-  for position in fingerprint_of(view.corners) {
-    others = seen_in.get(position) else continue
-    for at in others { in_common.increment(at) }
+  for done, corner in view.corners {
+    invariant every at: Int {
+      if is_recorded(view.corners, at, seen_in) { (in_common.get(at) else 0) >= done }
+    }
+
+    others = seen_in.get(position_of(corner)) else continue
+    spec before = in_common
+    for next, other in others {
+      invariant every at: Int {
+        (in_common.get(at) else 0)
+          == (before.get(at) else 0) + others[..next].count(each => each == at)
+      }
+
+      in_common.get_or_insert(other, 0) += 1
+    }
   }
 
   in_common.any((at, count) => 2 * count > min(view.corners.size, usable[at].view.corners.size))
 }
 
-// `fingerprints` has those of the sound views so far.
-fn examine(view: View, frame: Frame, edit fingerprints: Set<Fingerprint>) -> Finding {
+type Finding = sound(Homography) | flawed(Flaw)
+
+// Judges a view by itself.
+fn examine(view: View, frame: Frame) -> Finding {
   if view.corners.size < min_corners { return :flawed(:too_few_corners) }
   if are_in_line(view.corners) { return :flawed(:corners_in_line) }
 
-  mapping = fair_mapping(view.corners, frame) else return :flawed(:not_a_board)
-  if not mapping.is_within(max_relative_error) { return :flawed(:not_a_board) }
+  mapping = fitting_mapping(view.corners, frame) else return :flawed(:not_a_board)
   if not (mapping.squareness() >= min_squareness) { return :flawed(:edge_on) }
-
-  fingerprint = fingerprint_of(view.corners)
-  if fingerprints.has(fingerprint) { return :flawed(:repeat) }
-  fingerprints.add(fingerprint)
   :sound(mapping)
 }
 
-// A very wide lens can bend a close board by more than a mapping may miss. The lens isn't known
-// yet, so such a view is straightened by whichever of a range of lenses suits it best.
-fn fair_mapping(corners: [Corner], frame: Frame) -> Homography? {
-  plain = homography.estimate(corners)
-  if plain is some(mapping) and mapping.is_within(max_relative_error) { return plain }
+// Returns a mapping that fits the corners well enough, if there's one. A very wide lens can bend a
+// close board by more than a mapping may miss. The lens isn't known yet, so such a view is
+// straightened by whichever of a range of lenses suits it best.
+fn fitting_mapping(corners: [Corner], frame: Frame) -> Homography? {
+  claim if result is some(mapping) { mapping.error <= 0.1 * mapping.spread }
+
+  if homography.estimate(corners) is some(plain) and plain.is_within(max_relative_error) {
+    return plain
+  }
 
   straightened = wide_lenses(frame).filter_map(lens => lens.undistorted_mapping(corners))
-  best = straightened.min_by(mapping => mapping.error / mapping.spread) else return plain
-  if best.is_within(max_straightened_error) { best } else { plain }
+  best = try straightened.min_by(mapping => mapping.error / mapping.spread)
+  if not best.is_within(max_straightened_error) { return none }
+  proof meets_usual_limit(best.error, best.spread)
+  best
+}
+
+proof fn meets_usual_limit(error: F64, spread: F64) {
+  require not (spread < 0.0), error <= max_straightened_error * spread
+  claim error <= max_relative_error * spread
 }
 
 // A shorter focal length bends the picture just as a stronger k1 does, so k1 needn't vary. None of

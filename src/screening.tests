@@ -78,6 +78,14 @@ test "a copy of a view is left out, even in another order" {
   expect screened.unusable.map(each => each.flaw) == [Flaw.repeat]
 }
 
+test "a copy of a view that was left out as a copy is left out too" {
+  first = View { name: "first", corners: photographed() }
+  cut = View { name: "cut", corners: first.corners[1..] }
+  screened = screen([first, cut, View { ..cut, name: "again" }], hd)
+  expect screened.usable_views() == [first]
+  expect screened.unusable.map(each => each.flaw) == [Flaw.repeat, :repeat]
+}
+
 test "a board is edge-on from just over 84 degrees" {
   expect flaw_of(studio.pinhole.photograph(Shot { yaw: 84.0, aim: (650.0, 352.0) }).corners) is none
   expect flaw_of(studio.pinhole.photograph(Shot { yaw: 84.5, aim: (650.0, 352.0) }).corners)
