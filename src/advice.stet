@@ -1,23 +1,22 @@
 // Says which extra views a camera needs.
-import ./calibration { FittedView, Miss, min_views }
+import ./calibration { FittedView, Miss, Outcome, min_views }
 import ./grid { Cell, Grid }
-import ./inspection { Inspection, Standard, max_uncertainty_to_pass, worst_first }
+import ./inspection { Inspection, max_uncertainty_to_pass }
+import ./standard { Standard }
 
 const run_again = "Run again with --distortion full, which fits every view within the limit."
 
 // Returns one instruction for each thing to do.
 pub fn needed_views(inspection: Inspection, standard: Standard) -> List<Text> {
-  claim result.has(run_again) == inspection.needs_full
+  claim result.has(run_again) == (inspection.blame is :radial_model)
 
-  var steps: List<Text> = if inspection.needs_full {
-    [run_again]
-  } else if inspection.odd_view is some(name) {
-    ["Retake {name}: without it, the other views fit within the limit."]
-  } else {
-    worst_first(inspection.retakes).map(view => retake(view, standard))
+  var steps: List<Text> = match inspection.blame {
+    :nobody => more_tilts(inspection) + closer_views(inspection.outcome)
+    :radial_model => ["{run_again}"] + more_tilts(inspection)
+    :odd_view(name) => ["Retake {name}: without it, the other views fit within the limit."]
+    :bad_views(retakes, misfits) =>
+      retakes.map(view => retake(view, standard)) + check_corners(misfits) + more_tilts(inspection)
   }
-
-  if inspection.odd_view is none and more_tilts(inspection) is some(step) { steps.push(step) }
 
   for region, cells in by_region(inspection.short_cells, standard.grid) {
     steps.push("Add a view with corners in the {region} of the frame: {place(cells, standard)}.")
@@ -42,7 +41,7 @@ pub fn needed_views(inspection: Inspection, standard: Standard) -> List<Text> {
 
 // A short cell has its own step. A bad view inflates the doubt, so retaking it may be enough.
 fn uncertain_cells(inspection: Inspection) -> List<Cell> {
-  if not inspection.retakes.is_empty() { return [] }
+  if inspection.blame is not :nobody { return [] }
   inspection.doubtful_cells.filter(cell => not inspection.short_cells.has(cell))
 }
 
@@ -55,33 +54,42 @@ fn retake(view: FittedView, standard: Standard) -> Text {
 
 const two_tilts = "one turned 30 degrees left or right, and one turned 30 degrees up or down"
 
-fn more_tilts(inspection: Inspection) -> Text? {
+fn check_corners(misfits: [Text]) -> List<Text> {
+  if misfits.is_empty() { return [] }
+  [
+    "Check the corners of {misfits.join(", ")}, which fit too badly to show which way the board faced. "
+      + "Add two views with the board facing new ways: {two_tilts}.",
+  ]
+}
+
+// Asks for the views that a refusal lacks. One that rests on misfits gets its step from the blame.
+fn more_tilts(inspection: Inspection) -> List<Text> {
   match inspection.outcome {
     :refused(:too_few_views, _) => {
       missing =
         (min_views - inspection.screened.usable.size).with_noun("usable view", "usable views")
-      "Add {missing}, so that there are three "
-        + "with the board tilted different ways, by about 30 degrees."
+      [
+        "Add {missing}, so that there are three "
+          + "with the board tilted different ways, by about 30 degrees.",
+      ]
     }
-    :refused(:same_way | :two_ways, _) =>
-      "Add two views with the board facing new ways: {two_tilts}."
-    :refused(:undetermined, _) => "Add two views with the board close to the camera: {two_tilts}."
-    :refused(:rests_on_misfits(_), _) if inspection.needs_full => none
-    :refused(:rests_on_misfits(names), _) => {
-      "Check the corners of {names.join(", ")}, which fit too badly to show which way the board faced. "
-        + "Add two views with the board facing new ways: {two_tilts}."
-    }
-    :calibrated(found) => {
-      // A bad view inflates the uncertainty, so retaking it may be all that's needed.
-      if found.focal_uncertainty() <= max_uncertainty_to_pass or not inspection.retakes.is_empty() {
-        return none
-      }
-
-      "Add two views with the board close to the camera: {two_tilts}. "
-        + "The focal length is uncertain by {percent(found.focal_uncertainty())}, "
-        + "over the limit of {percent(max_uncertainty_to_pass)}."
-    }
+    :refused(:same_way | :two_ways, _) => [
+      "Add two views with the board facing new ways: {two_tilts}.",
+    ]
+    :refused(:undetermined, _) => ["Add two views with the board close to the camera: {two_tilts}."]
+    :refused(:rests_on_misfits(_), _) | :calibrated(_) => []
   }
+}
+
+// A bad view inflates the focal length's uncertainty, so this step waits until nobody is to blame.
+fn closer_views(outcome: Outcome) -> List<Text> {
+  :calibrated(found) = outcome else return []
+  if found.focal_uncertainty() <= max_uncertainty_to_pass { return [] }
+  [
+    "Add two views with the board close to the camera: {two_tilts}. "
+      + "The focal length is uncertain by {percent(found.focal_uncertainty())}, "
+      + "over the limit of {percent(max_uncertainty_to_pass)}.",
+  ]
 }
 
 fn percent(share: F64) -> Text { "{(100.0 * share).to_fixed(2)}%" }

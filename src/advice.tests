@@ -1,3 +1,4 @@
+import ./blame { Blame }
 import ./camera { Distortion }
 import ./fixtures { usual }
 import ./studio {
@@ -7,6 +8,14 @@ import ./views { View }
 
 fn advice_for(views: [View], standard: Standard = usual) -> List<Text> {
   needed_views(inspection.inspect(views, standard), standard)
+}
+
+// Returns the advice that there would be if neither the radial model nor an odd view were blamed.
+fn advice_by_errors(inspected: Inspection, standard: Standard) -> List<Text> {
+  needed_views(
+    Inspection { ..inspected, blame: Blame.by_errors(inspected.outcome, standard) },
+    standard,
+  )
 }
 
 test "empty cells are grouped by where they are" {
@@ -96,7 +105,7 @@ test "running again replaces the retakes and the views to check, and no other st
   views =
     Optics { ..studio.decentered, p1: each(0.02, 0.05) }.session(good_shots[..3] + good_shots[4..5])
   inspected = inspection.inspect(views, usual)
-  otherwise = needed_views(Inspection { ..inspected, needs_full: false }, usual)
+  otherwise = advice_by_errors(inspected, usual)
   others =
     otherwise.filter(step => not step.starts_with("Retake") and not step.starts_with("Check"))
   expect 3 <= others.size < otherwise.size
@@ -111,11 +120,11 @@ test "running again is advised exactly when it clears the views that would be na
 
   radial = inspection.inspect(views, standard)
   full = inspection.inspect(views, Standard { ..standard, distortion: :full })
-  names_views = needed_views(Inspection { ..radial, needs_full: false }, standard)
+  names_views = advice_by_errors(radial, standard)
     .any(step => step.starts_with("Retake") or step.starts_with("Check"))
   expect needed_views(radial, standard).has(run_again)
-    == (names_views and full.outcome is :calibrated(_) and full.retakes.is_empty())
-  expect not full.needs_full
+    == (names_views and full.outcome is :calibrated(_) and full.blame is :nobody)
+  expect full.blame is not :radial_model
 }
 
 test "short cells are named as empty ones are, and not again for their doubt" {
@@ -157,7 +166,7 @@ test "a view is named as odd exactly when it's the only one, and the usual advic
   standard = Standard { ..usual, distortion: Distortion.all[views.size % 2] }
 
   inspected = inspection.inspect(views, standard)
-  otherwise = needed_views(Inspection { ..inspected, odd_view: none }, standard)
+  otherwise = advice_by_errors(inspected, standard)
   odd = views.filter(view => fit_alone(views.filter(other => other.name != view.name), standard))
   is_named = odd.size == 1
     and otherwise.any(step => step.starts_with("Retake") or step.starts_with("Check"))

@@ -2,8 +2,8 @@
 import ./calibration { Calibration, Outcome, calibrate }
 import ./camera { Distortion }
 import ./grid { Grid }
-import ./inspection { Standard }
 import ./screening
+import ./standard { Standard }
 import ./studio { hd }
 import ./views { View }
 

@@ -1,36 +1,17 @@
 // Decides whether a camera passes, and what stands in its way.
-import ./calibration { Calibration, FittedView, Outcome, is_believable, is_focal_within }
-import ./camera { Distortion, Lens }
-import ./coverage { Coverage, Percent, corners_in_cell, exceeds_share, is_quota }
+import ./blame { Blame }
+import ./calibration { Calibration, Outcome, is_believable, is_focal_within }
+import ./camera { Lens }
+import ./coverage { Coverage, corners_in_cell, exceeds_share, is_quota }
 import ./directions
 import ./doubt
-import ./frame { Frame }
-import ./grid { Cell, Grid }
-import ./screening { Screened, Usable }
+import ./grid { Cell }
+import ./screening { Screened }
+import ./standard { Standard }
 import ./views { View }
 
 // A camera passes only if its focal length's standard error is at most this share of it.
 pub const max_uncertainty_to_pass = 0.01
-
-pub const default_max_doubt = 2.0
-
-// It takes a calibration for each usable view to find an odd one, so there may be only this many.
-const max_views_to_leave_out = 20
-
-// What a camera is held to. Every cell that isn't optional is required, `max_error` applies to
-// each view, and with the full model `max_doubt` applies to each required cell. `min_share` sets
-// the quota of corners for each required cell.
-pub data Standard {
-  frame: Frame,
-  grid: Grid,
-  optional: List<Cell>,
-  max_error: F64,
-  distortion: Distortion = :radial,
-  max_doubt: F64 = default_max_doubt,
-  min_share: Percent? = none,
-}
-
-pub fn Standard.allows(self, view: FittedView) -> Bool { view.error <= @max_error }
 
 // How uncertain the distortion is in a cell.
 pub data Doubt { cell: Cell, pixels: F64 }
@@ -43,11 +24,9 @@ pub data Inspection {
   quota: Int,  // A required cell needs this many of the usable views' corners.
   short_cells: List<Cell>,  // These are required, and are under the quota.
   folded_cells: List<Cell>,  // These are required, and the lens model can't undistort all of them.
-  retakes: List<FittedView>,  // These are over the error limit.
   doubts: List<Doubt>,  // With the full model, each required cell that isn't folded has one.
   doubtful_cells: List<Cell>,  // These have a doubt that's over its limit.
-  needs_full: Bool,  // The radial model blames views that the full one fits.
-  odd_view: Text?,  // The others fit without this view, so it's retaken in place of `retakes`.
+  blame: Blame,
 }
 
 pub fn Inspection.passes(self) -> Bool {
@@ -55,7 +34,7 @@ pub fn Inspection.passes(self) -> Bool {
     and found.focal_uncertainty() <= max_uncertainty_to_pass
     and @short_cells.is_empty()
     and @folded_cells.is_empty()
-    and @retakes.is_empty()
+    and @blame is :nobody
     and @doubtful_cells.is_empty()
 }
 
@@ -77,16 +56,6 @@ spec fn is_certain(found: Calibration, cell: Cell, standard: Standard) -> Bool {
   every pixel in standard.grid.area(cell, standard.frame).corners() {
     doubt.at_pixel(found, pixel) <= standard.max_doubt
   }
-}
-
-// Whether a run on the table without this view gets a calibration with each view within the limit.
-spec fn is_odd(name: Str, views: [View], standard: Standard) -> Bool {
-  calibration.calibrate(
-    screening.screen(views.filter(view => view.name != name), standard.frame).usable,
-    standard.frame,
-    standard.distortion,
-    standard.max_error,
-  ) is :calibrated(found) and every view in found.views { view.error <= standard.max_error }
 }
 
 pub fn inspect(views: [View], standard: Standard) -> Inspection {
@@ -192,29 +161,17 @@ pub fn inspect(views: [View], standard: Standard) -> Inspection {
     }
   }
 
-  // A run with the full model is advised exactly when it would clear the views that are blamed.
-  spec blames_views =
-    not result.retakes.is_empty() or result.outcome is :refused(:rests_on_misfits(_), _)
-  claim result.needs_full
-    == (blames_views
-      and standard.distortion == :radial
-      and calibration.calibrate(result.screened.usable, standard.frame, :full, standard.max_error)
-        is :calibrated(found)
-      and every view in found.views { view.error <= standard.max_error })
-
-  // The others are said to fit without a view only if they do, and only of the one such view.
-  claim if result.odd_view is some(name) {
-    is_odd(name, views, standard) and every each in result.screened.usable {
-      if is_odd(each.view.name, views, standard) { each.view.name == name }
-    }
+  // What's proved of `Blame.of` holds for these views too.
+  claim any Blame.of(judged, usable, given, held_to) returned chosen {
+    identical(judged, result.outcome)
+      and identical(usable, result.screened.usable)
+      and identical(given, views)
+      and identical(held_to, standard)
+      and identical(chosen, result.blame)
   }
 
-  claim if result.odd_view is not none {
-    blames_views and not result.needs_full and result.screened.usable.size <= 20
-  }
-
-  // No other run spends the time to find out.
-  claim if not blames_views { calibration.calibrate.calls.size == 1 }
+  // A run calibrates again only if that could change the blame.
+  claim if result.blame is :nobody { calibration.calibrate.calls.size == 1 }
   claim if standard.distortion == :full and result.screened.usable.size > 20 {
     calibration.calibrate.calls.size == 1
   }
@@ -229,20 +186,9 @@ pub fn inspect(views: [View], standard: Standard) -> Inspection {
   short_cells = required.filter(cell => used.in_cell(cell) < quota)
   folded_cells =
     required.filter(cell => outcome is :calibrated(found) and folds_in(found.lens, cell, standard))
-  retakes = outcome.fitted_views().filter(view => not standard.allows(view))
   unfolded = required.filter(cell => not folded_cells.has(cell))
   (doubts, doubtful_cells) = judge_doubts(unfolded, outcome, standard)
-  is_blaming = not retakes.is_empty() or outcome is :refused(:rests_on_misfits(_), _)
-  needs_full = standard.distortion == :radial
-    and is_blaming
-    and all_fit(screened.usable, Standard { ..standard, distortion: :full })
-
-  odd_view = if is_blaming and not needs_full and screened.usable.size <= max_views_to_leave_out {
-    first_retake = if outcome is :calibrated(_) { worst_first(retakes).first()?.name } else { none }
-    only_odd_view(screened.usable, first_retake, views, standard)
-  } else {
-    none
-  }
+  blame = Blame.of(outcome, screened.usable, views, standard)
 
   Inspection {
     screened,
@@ -252,52 +198,10 @@ pub fn inspect(views: [View], standard: Standard) -> Inspection {
     quota,
     short_cells,
     folded_cells,
-    retakes,
     doubts,
     doubtful_cells,
-    needs_full,
-    odd_view,
+    blame,
   }
-}
-
-// A bad view raises the other views' errors too, so the worst is the first to retake.
-pub fn worst_first(retakes: [FittedView]) -> List<FittedView> {
-  retakes.sorted_by(view => -view.error)
-}
-
-fn all_fit(usable: [Usable], standard: Standard) -> Bool {
-  calibration.calibrate(usable, standard.frame, standard.distortion, standard.max_error)
-      is :calibrated(found)
-    and found.views.all(view => standard.allows(view))
-}
-
-// Returns the usable view without which the others fit, if there's just one and it isn't `known`.
-fn only_odd_view(usable: [Usable], known: Text?, views: [View], standard: Standard) -> Text? {
-  claim if result is some(name) {
-    is_odd(name, views, standard) and every each in usable {
-      if is_odd(each.view.name, views, standard) { each.view.name == name }
-    }
-  }
-
-  // That one is the likeliest, and trying it first saves a calibration for each of the rest.
-  if known is some(name) and others_fit(name, views, standard) { return none }
-
-  var odd: Text? = none
-  for each in usable {
-    if not others_fit(each.view.name, views, standard) { continue }
-    if odd is not none { return none }
-    odd = each.view.name
-  }
-
-  odd
-}
-
-// The others are screened afresh, since a copy of this view would then be usable.
-fn others_fit(name: Str, views: [View], standard: Standard) -> Bool {
-  claim result == is_odd(name, views, standard)
-
-  others = views.filter(view => view.name != name)
-  all_fit(screening.screen(others, standard.frame).usable, standard)
 }
 
 // Returns these cells' doubts, and the cells whose doubt is over the limit.

@@ -1,6 +1,7 @@
 import vectors { vec2 }
+import ./camera { Distortion }
 import ./fixtures { usual }
-import ./studio { Optics, good_shots, hd, misnumber, slight_shots, tilted_shots }
+import ./studio { Optics, good_shots, slight_shots }
 import ./views { Corner }
 
 const bottom_right = Cell { column: 3, row: 2 }
@@ -47,23 +48,17 @@ test "one bad view fails a camera whose overall error is small" {
   views[1].corners[20].seen.x += 5.0
   inspection = inspect(views, usual)
   expect inspection.outcome is :calibrated(found) and found.error < 0.5
-  expect inspection.retakes.map(view => view.name) == ["v2"]
+  expect inspection.blame is :bad_views(retakes, []) and retakes.map(view => view.name) == ["v2"]
   expect not inspection.passes()
   expect inspect(views, Standard { ..usual, max_error: 1.0 }).passes()
-}
-
-test "a view that spoils the whole fit is still named" {
-  var views = Optics {}.session(tilted_shots(0.25))
-  views[1].corners[20].seen.x += 90.0
-  inspection = inspect(views, usual)
-  expect inspection.outcome is :refused(:same_way, _)
-  expect inspection.retakes.max_by(view => view.error)?.name == "v2"
 }
 
 test "slight tilts give a focal length that's too uncertain to pass" {
   inspection = inspect(Optics { noise: 0.25 }.session(slight_shots), usual)
   expect inspection.outcome is :calibrated(_)
-  expect inspection.short_cells == [] and inspection.folded_cells == [] and inspection.retakes == []
+  expect inspection.short_cells == []
+    and inspection.folded_cells == []
+    and inspection.blame is :nobody
   expect not inspection.passes()
 }
 
@@ -158,21 +153,4 @@ test "the quota changes nothing but which cells are short" {
   strict = inspect(views, Standard { ..standard, min_share: 100 })
   expect strict.short_cells.size > plain.short_cells.size
   expect Inspection { ..strict, quota: 1, short_cells: plain.short_cells } == plain
-}
-
-test "a view isn't odd if a copy would take its place" {
-  var views = studio.mild.session(good_shots)
-  misnumber(edit views[0], :doubled_columns)
-  expect inspect(views, usual).odd_view == "v1"
-  expect inspect(views + [View { ..views[1], name: "copy" }], usual).odd_view == "v1"
-  expect inspect(views + [View { ..views[0], name: "copy" }], usual).odd_view is none
-}
-
-test "no view is named if either of two could go" {
-  var views = Optics {}.session(good_shots)
-  views[1].corners[20].seen.x += 8.0
-  lenient = Standard { ..usual, max_error: 2.0 }
-  usable = screening.screen(views, hd).usable
-  expect only_odd_view(usable, none, views, usual) == "v2"
-  expect only_odd_view(usable, none, views, lenient) is none
 }

@@ -6,8 +6,9 @@ import ./camera { Distortion }
 import ./coverage { Percent }
 import ./frame { Frame }
 import ./grid { Cell, Grid }
-import ./inspection { Standard, default_max_doubt }
+import ./inspection
 import ./report
+import ./standard { Standard, default_max_doubt }
 import ./views
 
 // Measures a camera's lens from checkerboard corners, and says which extra views are needed.

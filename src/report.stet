@@ -5,8 +5,9 @@ import ./advice
 import ./calibration { Calibration, FittedView }
 import ./camera { Distortion, Lens }
 import ./grid { Cell, Grid, column_name }
-import ./inspection { Doubt, Inspection, Standard }
+import ./inspection { Doubt, Inspection }
 import ./search { FirstModel }
+import ./standard { Standard }
 
 pub fn render(inspection: Inspection, standard: Standard) -> Text {
   claim result.ends_with("\nPASS\n") == inspection.passes()
@@ -38,7 +39,7 @@ fn verdict(inspection: Inspection) -> Str {
   if inspection.passes() { return "PASS" }
   match inspection.outcome {
     :calibrated(_) => "FAIL"
-    :refused(_, _) if inspection.odd_view is not none =>
+    :refused(_, _) if inspection.blame is :odd_view(_) =>
       "NO CALIBRATION: one view doesn't fit the others"
     :refused(:too_few_views, _) => "NO CALIBRATION: fewer than three views are usable"
     :refused(:same_way, _) => "NO CALIBRATION: the views all face the same way"
@@ -223,7 +224,7 @@ fn advice_section(inspection: Inspection, standard: Standard) -> Text {
     text += "  {at + 1}. {printf.replace_control_chars(step)}\n"
   }
 
-  if inspection.retakes.size > 1 and not inspection.needs_full and inspection.odd_view is none {
+  if inspection.blame is :bad_views(retakes, _) and retakes.size > 1 {
     text += "  Start with the first retake, since one bad view raises the others' errors.\n"
   }
 

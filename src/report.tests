@@ -1,4 +1,5 @@
 import vectors { vec2 }
+import ./blame { Blame }
 import ./coverage { Percent }
 import ./fixtures { usual }
 import ./studio { Optics, Shot, good_shots, shots_facing }
@@ -131,7 +132,8 @@ test "the worst doubt is the largest, if there's one to give" {
 test "the line about the first retake goes with the retakes" {
   inspected =
     inspection.inspect(Optics { ..studio.decentered, p1: 0.02 }.session(good_shots), usual)
-  expect inspected.retakes.size > 1
+  blame = Blame.by_errors(inspected.outcome, usual)
+  expect blame is :bad_views(retakes, _) and retakes.size > 1
   expect not render(inspected, usual).contains("retake")
-  expect render(Inspection { ..inspected, needs_full: false }, usual).contains("the first retake")
+  expect render(Inspection { ..inspected, blame }, usual).contains("the first retake")
 }
