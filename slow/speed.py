@@ -4,10 +4,15 @@
 It measures real time, so run it on an idle machine: PROGRAM=tmp/main slow/speed.py
 """
 import math
-import os
+import pathlib
 import random
-import subprocess
+import sys
 import time
+
+sys.path.insert(0, str(pathlib.Path(__file__).resolve().parent.parent / "test"))
+from studio import Lens, Shot, Studio, table_of
+
+STUDIO = Studio(width=1920, height=1080, columns=9, rows=6, noise=0.15, places=2)
 
 # Each has a focal length, k1, k2, and how far off the axis the frame's sides are.
 LENSES = {"plain": (1500, -0.2, 0.06, 0.5), "wide": (850, -0.3, 0.06, 1.5), "pinhole": (900, 0, 0, 0.5)}
@@ -25,31 +30,18 @@ FACINGS = {
 }
 
 
-def turned(a, b, degrees):
-    angle = math.radians(degrees)
-    return a * math.cos(angle) - b * math.sin(angle), a * math.sin(angle) + b * math.cos(angle)
-
-
 def table(lens, facing):
     focal, k1, k2, reach = lens
+    known = Lens(fx=focal, fy=focal, cx=960, cy=540, k1=k1, k2=k2)
     rng = random.Random(1)
-    lines = ["view,column,row,x,y\n"]
+    corners = []
     for view in range(2000):
-        (yaw, pitch), distance = facing(view), rng.uniform(12, 20)
-        aim_x, aim_y = rng.uniform(-reach, reach), rng.uniform(-reach, reach) * 9 / 16
-        for row in range(6):
-            for column in range(9):
-                y, z = turned(row - 2.5, 0, pitch)
-                x, z = turned(column - 4, z, yaw)
-                u = (x + aim_x * distance) / (z + distance)
-                v = (y + aim_y * distance) / (z + distance)
-                r2 = u * u + v * v
-                scale = focal * (1 + k1 * r2 + k2 * r2 * r2)
-                seen_x = round(960 + scale * u + rng.gauss(0, 0.15), 2)
-                seen_y = round(540 + scale * v + rng.gauss(0, 0.15), 2)
-                if 0 <= seen_x < 1920 and 0 <= seen_y < 1080:
-                    lines.append(f"v{view},{column},{row},{seen_x},{seen_y}\n")
-    return "".join(lines)
+        yaw, pitch = map(math.radians, facing(view))
+        shot = Shot(
+            yaw, pitch, spin=0, distance=rng.uniform(12, 20),
+            aim_x=rng.uniform(-reach, reach), aim_y=rng.uniform(-reach, reach) * 9 / 16)
+        corners += STUDIO.photograph(known, shot, f"v{view}", rng)
+    return table_of(corners)
 
 
 for lens_name, lens in LENSES.items():
@@ -57,10 +49,8 @@ for lens_name, lens in LENSES.items():
         corners = table(lens, facing)
         for distortion in ["radial", "full"]:
             start = time.monotonic()
-            run = subprocess.run(
-                [os.environ["PROGRAM"], "--frame", "1920x1080", "--distortion", distortion],
-                input=corners, capture_output=True, text=True)
-            seconds, report = time.monotonic() - start, run.stdout.splitlines()
+            _, report = STUDIO.calibrate(corners, "--distortion", distortion)
+            seconds = time.monotonic() - start
             print(f"{lens_name}, {facing_name}, {distortion}: {seconds:.1f} s", flush=True)
             if (lens_name, facing_name) == ("pinhole", "two ways"):
                 # These leave the focal length free, so the reason depends on where the fit stops.

@@ -1,112 +1,120 @@
 #!/usr/bin/env python3
 """Runs the built program on long sessions with a 20-megapixel camera and a 17x12 board."""
-import math
-import os
 import random
-import subprocess
 import sys
 
-WIDTH, HEIGHT = 5472, 3648
-FX, FY, CX, CY, K1, K2 = 3660.0, 3655.0, 2750.0, 1810.0, -0.27, 0.11
-DECENTERED = {"k3": -0.01, "p1": 0.001, "p2": -0.0007}
+from studio import Corner, Lens, Shot, Studio, table_of
+
+VIEWS = int(sys.argv[1]) if len(sys.argv) > 1 else 500
+
+STUDIO = Studio(width=5472, height=3648, columns=17, rows=12, noise=0.2, places=3)
+CENTERED = Lens(fx=3660.0, fy=3655.0, cx=2750.0, cy=1810.0, k1=-0.27, k2=0.11)
+DECENTERED = CENTERED._replace(k3=-0.01, p1=0.001, p2=-0.0007)
+
+SAME_WAY = "NO CALIBRATION: the views all face the same way"
 
 
-def turned(a, b, angle):
-    return a * math.cos(angle) - b * math.sin(angle), a * math.sin(angle) + b * math.cos(angle)
-
-
-def session(views, steepest, k3=0, p1=0, p2=0):
-    """Returns a line of the table for each corner that's in the frame."""
+def session(views, lens=CENTERED, steepest=0.6):
     rng = random.Random(1)
-    lines = []
+    corners = []
     for view in range(views):
-        yaw, pitch = (rng.uniform(-steepest, steepest) for _ in range(2))
-        spin, distance = rng.uniform(-3, 3), rng.uniform(25, 45)
-        aim_x, aim_y = rng.uniform(-0.7, 0.7), rng.uniform(-0.45, 0.45)
-        for row in range(12):
-            for column in range(17):
-                x, y = turned(column - 8, row - 5.5, spin)
-                y, z = turned(y, 0, pitch)
-                x, z = turned(x, z, yaw)
-                u = (x + aim_x * distance) / (z + distance)
-                v = (y + aim_y * distance) / (z + distance)
-                r2 = u * u + v * v
-                bend = 1 + K1 * r2 + K2 * r2 * r2 + k3 * r2 ** 3
-                bent_u = u * bend + 2 * p1 * u * v + p2 * (r2 + 2 * u * u)
-                bent_v = v * bend + p1 * (r2 + 2 * v * v) + 2 * p2 * u * v
-                seen_x = round(CX + FX * bent_u + rng.gauss(0, 0.2), 3)
-                seen_y = round(CY + FY * bent_v + rng.gauss(0, 0.2), 3)
-                if 0 <= seen_x < WIDTH and 0 <= seen_y < HEIGHT:
-                    lines.append(f"v{view},{column},{row},{seen_x},{seen_y}\n")
-    return lines
+        shot = Shot(
+            yaw=rng.uniform(-steepest, steepest), pitch=rng.uniform(-steepest, steepest),
+            spin=rng.uniform(-3, 3), distance=rng.uniform(25, 45),
+            aim_x=rng.uniform(-0.7, 0.7), aim_y=rng.uniform(-0.45, 0.45))
+        corners += STUDIO.photograph(lens, shot, f"v{view}", rng)
+    return corners
 
 
-def calibrate(lines, *options):
-    run = subprocess.run(
-        [os.environ["PROGRAM"], "--frame", f"{WIDTH}x{HEIGHT}", *options],
-        input="view,column,row,x,y\n" + "".join(lines), capture_output=True, text=True)
-    assert run.stderr == "", run.stderr
-    return run.returncode, run.stdout.splitlines()
+def renumbered(corners, row_of):
+    return [corner._replace(row=row_of(corner)) for corner in corners]
 
 
-views = int(sys.argv[1]) if len(sys.argv) > 1 else 500
-
-lines = session(views, steepest=0.6)
-code, report = calibrate(lines, "--grid", "26x26")
-assert (code, report[-1]) == (0, "PASS"), report[-20:]
-lens = [float(line.split()[-3]) for line in report[1:7]]
-for found, true, tolerance in zip(lens, [FX, FY, CX, CY, K1, K2], [0.5] * 4 + [2e-4] * 2):
-    assert abs(found - true) < tolerance, lens
-
-top = report.index("Corners in each part of the frame") + 2
-counts = [int(count) for row in report[top:top + 26] for count in row.split()[1:]]
-assert sum(counts) == len(lines)
-
-# A quota brackets the cells that are under it, and leaves the lens, the views and the counts alone.
-quota = 50 * len(lines) // (100 * 26 * 26)
-code, strict = calibrate(lines, "--grid", "26x26", "--min-share", "50")
-assert (code, strict[-1]) == (1, "FAIL"), strict[-20:]
-assert strict[:top - 1] == report[:top - 1]
-marked = [count for row in strict[top:top + 26] for count in row.split()[1:]]
-assert marked == [f"[{count}]" if count < quota else f"{count}" for count in counts], marked
-assert strict[top + 26] == f"  [n] is a required cell that's under the quota of {quota}."
-
-code, report = calibrate(session(views, steepest=0))
-assert (code, report[-1]) == (1, "NO CALIBRATION: the views all face the same way"), report[-20:]
-
-# Every tenth view skips a row number, and so looks tilted.
-skipping = []
-for line in session(views // 5, steepest=0):
-    view, column, row, position = line.split(",", 3)
-    skips = view.endswith("0") and int(row) >= 6
-    skipping.append(f"{view},{column},{int(row) + skips},{position}")
-code, report = calibrate(skipping)
-assert code == 1 and report[-1].startswith("NO CALIBRATION"), report[-20:]
+def with_doubled_rows(corners, name):
+    return renumbered(corners, lambda corner: corner.row * (2 if corner.view == name else 1))
 
 
-def with_doubled_rows(lines, name):
-    cells = [line.split(",", 3) for line in lines]
-    return [f"{view},{column},{int(row) * (2 if view == name else 1)},{position}"
-            for view, column, row, position in cells]
+def expect_verdict(verdict, corners, *options):
+    """Checks the last line and the exit code, and returns the report."""
+    code, report = STUDIO.calibrate(table_of(corners), *options)
+    assert (code, report[-1]) == (0 if verdict == "PASS" else 1, verdict), report[-20:]
+    return report
 
 
-# An odd view is looked for among 20 usable views, whatever else the table has, but not among 21.
-code, report = calibrate(with_doubled_rows(session(20, steepest=0.6), "v2") + ["scrap,0,0,9,9\n"])
-assert "  1. Retake v2: without it, the other views fit within the limit." in report, report[-20:]
-assert (code, report[-1]) == (1, "NO CALIBRATION: one view doesn't fit the others"), report[-20:]
-code, report = calibrate(with_doubled_rows(session(21, steepest=0.6), "v2"))
-assert (code, report[-1]) == (1, "NO CALIBRATION: the views don't determine the lens"), report[-20:]
+def expect_lens(report, lens, tolerances):
+    found = [float(line.split()[-3]) for line in report[1:1 + len(tolerances)]]
+    for value, true, tolerance in zip(found, lens, tolerances):
+        assert abs(value - true) < tolerance, found
 
-lines = session(views, steepest=0.6, **DECENTERED)
-code, report = calibrate(lines, "--grid", "26x26", "--distortion", "full")
-assert (code, report[-1]) == (0, "PASS"), report[-20:]
-lens = [float(line.split()[-3]) for line in report[1:10]]
-truth = [FX, FY, CX, CY, K1, K2, *DECENTERED.values()]
-for found, true, tolerance in zip(lens, truth, [0.5] * 4 + [2e-4] * 3 + [2e-5] * 2):
-    assert abs(found - true) < tolerance, lens
 
-code, report = calibrate(session(views // 5, steepest=0.6, **DECENTERED))
-assert code == 1 and report[-3].startswith("  1. Run again with --distortion full"), report[-20:]
+def split_at_map(report):
+    """Returns the lines above a 26x26 map's letters, its cells, and the line under it."""
+    top = report.index("Corners in each part of the frame") + 2
+    cells = [cell for row in report[top:top + 26] for cell in row.split()[1:]]
+    return report[:top - 1], cells, report[top + 26]
 
-code, report = calibrate(session(views // 5, steepest=0, **DECENTERED), "--distortion", "full")
-assert (code, report[-1]) == (1, "NO CALIBRATION: the views all face the same way"), report[-20:]
+
+def good_views_get_their_lens_and_each_corner_is_counted(corners, report):
+    expect_lens(report, CENTERED, [0.5] * 4 + [2e-4] * 2)
+    _, counts, _ = split_at_map(report)
+    assert sum(map(int, counts)) == len(corners)
+
+
+def a_quota_brackets_the_short_cells_and_changes_nothing_else(corners, report):
+    quota = 50 * len(corners) // (100 * 26 * 26)
+    tables, counts, _ = split_at_map(report)
+    strict = expect_verdict("FAIL", corners, "--grid", "26x26", "--min-share", "50")
+    strict_tables, marked, meaning = split_at_map(strict)
+    assert strict_tables == tables
+    assert marked == [f"[{count}]" if int(count) < quota else count for count in counts], marked
+    assert meaning == f"  [n] is a required cell that's under the quota of {quota}."
+
+
+def parallel_boards_get_no_calibration():
+    expect_verdict(SAME_WAY, session(VIEWS, steepest=0))
+    expect_verdict(SAME_WAY, session(VIEWS // 5, DECENTERED, steepest=0), "--distortion", "full")
+
+
+def a_skipped_row_in_every_tenth_view_is_no_tilt():
+    corners = renumbered(
+        session(VIEWS // 5, steepest=0),
+        lambda corner: corner.row + (corner.view.endswith("0") and corner.row >= 6))
+    code, report = STUDIO.calibrate(table_of(corners))
+    assert code == 1 and report[-1].startswith("NO CALIBRATION"), report[-20:]
+
+
+def an_odd_view_is_found_among_20_usable_views_and_a_scrap():
+    corners = with_doubled_rows(session(20), "v2") + [Corner("scrap", 0, 0, 9, 9)]
+    report = expect_verdict("NO CALIBRATION: one view doesn't fit the others", corners)
+    assert "  1. Retake v2: without it, the other views fit within the limit." in report, report[-20:]
+
+
+def no_odd_view_is_looked_for_among_21():
+    corners = with_doubled_rows(session(21), "v2")
+    expect_verdict("NO CALIBRATION: the views don't determine the lens", corners)
+
+
+def full_recovers_a_decentered_lens():
+    report = expect_verdict("PASS", session(VIEWS, DECENTERED), "--grid", "26x26", "--distortion", "full")
+    expect_lens(report, DECENTERED, [0.5] * 4 + [2e-4] * 3 + [2e-5] * 2)
+
+
+def radial_sends_a_decentered_lens_to_full():
+    code, report = STUDIO.calibrate(table_of(session(VIEWS // 5, DECENTERED)))
+    assert code == 1 and report[-3].startswith("  1. Run again with --distortion full"), report[-20:]
+
+
+def main():
+    corners = session(VIEWS)
+    report = expect_verdict("PASS", corners, "--grid", "26x26")
+    good_views_get_their_lens_and_each_corner_is_counted(corners, report)
+    a_quota_brackets_the_short_cells_and_changes_nothing_else(corners, report)
+    parallel_boards_get_no_calibration()
+    a_skipped_row_in_every_tenth_view_is_no_tilt()
+    an_odd_view_is_found_among_20_usable_views_and_a_scrap()
+    no_odd_view_is_looked_for_among_21()
+    full_recovers_a_decentered_lens()
+    radial_sends_a_decentered_lens_to_full()
+
+
+main()
