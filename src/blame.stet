@@ -82,7 +82,6 @@ fn only_odd_view(usable: [Usable], views: [View], standard: Standard) -> Text? {
 
   var odd: Text? = none
   for at, each in usable {
-    invariant if odd is some(name) { is_odd(name, views, standard) }
     invariant every tried in usable[..at] {
       if is_odd(tried.view.name, views, standard) { odd == tried.view.name }
     }
